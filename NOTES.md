@@ -1,0 +1,28 @@
+# Notes
+
+## Open questions
+SPEC.md doesn't settle these. Each says what the service does for now.
+
+- **Is the first plate generation 0 or 1?** It's 0, so a limit of 3 allows three transfers in a row.
+- **Are some kinds of transfer forbidden?** No. Plate to plate, or block to plate, adds a generation
+  like any other. If it were refused, a grower could only enter the new plate as a fresh culture,
+  which would lose its generation and its quarantines.
+- **What does lowering a limit do to containers that are already past it?** They stay on record and
+  aren't quarantined, but nothing more can be drawn from them.
+- **Can a transfer that was made before a report be entered after it?** Not while the report is
+  open. The service goes by the order in which things are entered.
+- **Can a manager free part of what a report covers?** No, a report is cleared as a whole. To keep
+  one branch held, report that branch first, and then clear the wider report.
+- **Can a mistaken entry be corrected?** A mistaken report can be cleared. A container can't be
+  edited or removed, since moving it in the tree could take it out of a quarantine.
+
+## Rules that must always hold
+1. Each transfer adds one generation, and none passes its strain's limit.
+2. Nothing is drawn from quarantined material.
+3. A report quarantines its container and everything descended from it, whenever that was entered,
+   and nothing else.
+4. Clearing one report never frees a container that another report still covers.
+5. A grower can always see exactly which reports are holding a container.
+6. Only a lab manager can set a limit or lift a quarantine.
+7. What has been recorded is never lost or rewritten: no container changes its place in the family
+   tree, and no report disappears.
