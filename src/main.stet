@@ -1,0 +1,47 @@
+// The Spawn Lineage Ledger, which tracks mushroom cultures from plate to fruiting block. NOTES.md
+// lists the rules that must always hold, and state.stet enforces them on every change.
+
+import cores
+import settings
+import system
+import server/config
+import server/http
+import server/saved_state
+import ./access
+import ./state { database }
+import ./strains
+
+fn add_routes(edit router: http.Router<Text>, tokens_file: Path) {
+  strains.add_routes(edit router)
+  router.health("/healthz", () => true)
+  router.background(() => config.reload_tokens(tokens_file, 1s))
+}
+
+fn main() {
+  system.private_file_modes()  // so that this machine's other users can't read what it saves
+  host = settings.host("HOST") else "127.0.0.1"
+  port = settings.port("PORT") else 8080
+  tokens_file = settings.path("TOKENS_FILE") else "tokens"
+  http_config = http.Config {
+    max_body: 65_536,
+    staff_role: access.manager_role,
+    logged_params: ["name"],
+  }
+
+  // Check the settings first, since opening the data may upgrade it, and that can't be undone.
+  http_config.validate(host)
+  var tokens = config.LiveTokensState.new(config.tokens_from_file(tokens_file))
+  with config.LiveTokens = edit tokens, saved_state.Store = database.open() {
+    cores.each(config.core_count(port), _ => {
+      http.serve(
+        host,
+        port,
+        http_config,
+        access.sign_in,
+        http.coded_errors,
+        router => add_routes(edit router, tokens_file),
+        store: database.upkeep(),
+      )
+    })
+  }
+}

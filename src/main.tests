@@ -1,0 +1,62 @@
+// These tests run the real server on a simulated network, disk and clock.
+import json
+import server/scenarios { Reply, TestClient, anonymous, as_user, kill, start, wait, write_file }
+
+with scenarios
+
+const staff_list = """
+  gus 0 token-of-gus-for-tests
+  gwen 0 token-of-gwen-for-tests
+  mia 1 token-of-mia-for-tests
+  """
+
+fn with_server(scene: fn()) {
+  scenarios.run(main, files: [("tokens", staff_list.bytes)], scene)
+}
+
+fn signed_in(name: Str) -> TestClient {
+  as_user(name).with_header("authorization", "Bearer token-of-{name}-for-tests")
+}
+
+fn grower() -> TestClient { signed_in("gus") }
+fn manager() -> TestClient { signed_in("mia") }
+
+fn set_limit(client: TestClient, strain: Str, limit: Int) -> Reply {
+  client.put("/strains/{strain}", json.object().put("generation_limit", limit).finish())
+}
+
+test "a manager creates a strain, and can change its limit after a crash" {
+  with_server(() => {
+    created = set_limit(manager(), "oyster", 3)
+    expect created.status() == 201 and created.text_at("limit_set.by") == "mia"
+
+    kill()
+    start([])
+    changed = set_limit(manager(), "oyster", 5)
+    expect changed.status() == 200 and changed.int_at("generation_limit") == 5
+  })
+}
+
+test "nobody but a manager sets a limit" {
+  with_server(() => {
+    expect set_limit(grower(), "oyster", 3).status() == 403
+    expect set_limit(signed_in("stranger"), "oyster", 3).status() == 401
+    expect set_limit(anonymous(), "oyster", 3).status() == 401
+  })
+}
+
+test "a limit is from 0 to 100" {
+  with_server(() => {
+    statuses = [-1, 0, 100, 101].map(limit => set_limit(manager(), "oyster", limit).status())
+    expect statuses == [400, 201, 200, 400]
+  })
+}
+
+test "a change to the tokens file takes effect without a restart" {
+  with_server(() => {
+    write_file("tokens", "gus 1 token-of-gus-for-tests\n")
+    wait(5s)
+    expect set_limit(signed_in("mia"), "oyster", 3).status() == 401
+    expect set_limit(signed_in("gus"), "oyster", 3).status() == 201
+  })
+}

@@ -1,0 +1,30 @@
+// These tests break each rule in `State.rules` on purpose. The routes never do, so nothing else
+// would notice if a rule were weakened or removed.
+
+const grower_role = 0
+const earlier = Stamp { by: "mia", at: Moment.epoch() }
+
+fn farm() -> State {
+  var state = State {}
+  set_limit(edit state, 2)
+  state
+}
+
+fn set_limit(edit state: State, limit: GenerationLimit) {
+  state.strains.put("oyster", Strain { generation_limit: limit, limit_set: earlier })
+}
+
+// Returns whether the rules let someone in this role make this edit to the farm.
+fn is_allowed(role: Int, make_edit: fn(edit State)) -> Bool {
+  before = farm()
+  var after = copy before, tx = saved_state.fake_tx("someone", Moment.epoch(), role)
+  make_edit(edit after)
+  saved_state.run_rules(before, after, edit tx)
+  tx.broken_rule is none
+}
+
+test "only a manager sets a limit, and no strain is removed" {
+  expect is_allowed(manager_role, state => set_limit(edit state, 9))
+  expect not is_allowed(grower_role, state => set_limit(edit state, 9))
+  expect not is_allowed(manager_role, state => state.strains.remove("oyster"))
+}

@@ -1,0 +1,26 @@
+// The routes for strains and their generation limits.
+import json { Json }
+import server/http { Request, Response }
+import server/verbs { Verbs }
+import ./access { Manager }
+import ./state { database, GenerationLimit, Name, stamp, Stamp, Strain }
+
+pub fn add_routes(edit router: http.Router<Text>) { router.write("PUT /strains/:name", set_limit) }
+
+data StrainView is Json { name: Text, generation_limit: Int, limit_set: Stamp }
+
+fn view(name: Str, strain: Strain) -> StrainView {
+  StrainView { name, generation_limit: strain.generation_limit, limit_set: strain.limit_set }
+}
+
+data NewLimit is Json { generation_limit: GenerationLimit }
+
+// The first limit that's set for a name creates the strain.
+fn set_limit(manager: Manager, request: Request, name: Name, new: NewLimit) -> Response {
+  database.write(request, manager, (state, tx) => {
+    status: u16 = if state.strains.has(name) { 200 } else { 201 }
+    strain = Strain { generation_limit: new.generation_limit, limit_set: stamp(tx) }
+    state.strains.put(name, strain)
+    http.json_of(status, view(name, strain))
+  })
+}
