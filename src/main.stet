@@ -8,11 +8,13 @@ import server/config
 import server/http
 import server/saved_state
 import ./access
+import ./containers
 import ./state { database }
 import ./strains
 
 fn add_routes(edit router: http.Router<Text>, tokens_file: Path) {
   strains.add_routes(edit router)
+  containers.add_routes(edit router)
   router.health("/healthz", () => true)
   router.background(() => config.reload_tokens(tokens_file, 1s))
 }
@@ -25,7 +27,7 @@ fn main() {
   http_config = http.Config {
     max_body: 65_536,
     staff_role: access.manager_role,
-    logged_params: ["name"],
+    logged_params: ["name", "label"],
   }
 
   // Check the settings first, since opening the data may upgrade it, and that can't be undone.

@@ -60,3 +60,36 @@ test "a change to the tokens file takes effect without a restart" {
     expect set_limit(signed_in("gus"), "oyster", 3).status() == 201
   })
 }
+
+fn start_culture(label: Str, strain: Str = "oyster") -> Reply {
+  grower().post("/cultures", json.object().put("label", label).put("strain", strain).finish())
+}
+
+fn is_refused(reply: Reply, status: Int, code: Str) -> Bool {
+  reply.status() == status and reply.text_at("error") == code
+}
+
+test "a culture starts on a plate at generation 0, which every grower can see" {
+  with_server(() => {
+    _ = set_limit(manager(), "oyster", 3)
+    created = start_culture("p1")
+    expect created.status() == 201 and created.text_at("recorded.by") == "gus"
+    expect created.text_at("kind") == "plate" and created.int_at("generation") == 0
+    expect signed_in("gwen").get("/containers/p1").body == created.body
+    expect anonymous().get("/containers/p1").status() == 401
+    expect is_refused(grower().get("/containers/p2"), 404, "unknown_container")
+  })
+}
+
+test "a culture needs a known strain, and a label that's well formed and free" {
+  with_server(() => {
+    expect is_refused(start_culture("p1"), 404, "unknown_strain")
+    _ = set_limit(manager(), "oyster", 3)
+    for label in ["", "P1", "p 1", "p/1", "..", "é", "p".repeat(65)] {
+      expect start_culture(label).status() == 400
+    }
+
+    expect start_culture("p".repeat(64)).status() == 201
+    expect is_refused(start_culture("p".repeat(64)), 409, "label_taken")
+  })
+}

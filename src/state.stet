@@ -22,8 +22,21 @@ pub fn stamp(tx: Tx) -> Stamp { Stamp { by: tx.user_id, at: tx.now } }
 
 pub data Strain { generation_limit: GenerationLimit, limit_set: Stamp }
 
+pub type Kind = plate | jar | block
+
+pub data Container {
+  strain: Text,
+  kind: Kind,
+  // The labels of everything that it descends from, from the culture's first plate to its parent.
+  ancestors: List<Text>,
+  recorded: Stamp,
+}
+
+pub fn Container.generation(self) -> Int { @ancestors.size }
+
 pub type State {
-  pub strains: store.Table<Text, Strain> = store.Table(),  // by name
+  pub strains: store.Table<Text, Strain> = store.Table(),        // by name
+  pub containers: store.Table<Text, Container> = store.Table(),  // by label
 }
 
 pub State is store.Tables
@@ -33,7 +46,7 @@ pub const database = saved_state.Database<State>.new()
 pub State is saved_state.Stored {
   // This runs after every change. If a rule is broken, nothing is saved.
   fn rules(before: State, after: State, edit tx: Tx) {
-    State { strains } = after  // A new table won't compile until it's listed here.
+    State { strains, containers } = after  // A new table won't compile until it's listed here.
 
     managers_set_limits = strains.all_changes(before.strains, (_, _, strain) => {
       strain is not none and tx.role >= manager_role
@@ -42,5 +55,18 @@ pub State is saved_state.Stored {
     kept_limits =
       tx.keeps_rule("only a manager sets a limit, and no strain is removed", managers_set_limits)
     proved require kept_limits
+
+    tree_is_fixed = containers.all_old_rows(before.containers, _ => false)
+    kept_tree = tx.keeps_rule("a container is never edited or removed", tree_is_fixed)
+    proved require kept_tree
+
+    within_limit = containers.all_changes(before.containers, (_, _, new) => {
+      container = new else return true
+      strain = strains.get(container.strain) else return false
+      container.ancestors.size <= strain.generation_limit
+    })
+
+    kept_generations = tx.keeps_rule("a new container is within its strain's limit", within_limit)
+    proved require kept_generations
   }
 }

@@ -4,14 +4,22 @@
 const grower_role = 0
 const earlier = Stamp { by: "mia", at: Moment.epoch() }
 
+// A plate, a jar from that plate, and a jar from that jar, which is at the limit.
 fn farm() -> State {
   var state = State {}
   set_limit(edit state, 2)
+  put_container(edit state, "p1", [])
+  put_container(edit state, "j1", ["p1"])
+  put_container(edit state, "j2", ["p1", "j1"])
   state
 }
 
 fn set_limit(edit state: State, limit: GenerationLimit) {
   state.strains.put("oyster", Strain { generation_limit: limit, limit_set: earlier })
+}
+
+fn put_container(edit state: State, label: Str, ancestors: [Text], strain: Str = "oyster") {
+  state.containers.put(label, Container { strain, kind: :jar, ancestors, recorded: earlier })
 }
 
 // Returns whether the rules let someone in this role make this edit to the farm.
@@ -27,4 +35,15 @@ test "only a manager sets a limit, and no strain is removed" {
   expect is_allowed(manager_role, state => set_limit(edit state, 9))
   expect not is_allowed(grower_role, state => set_limit(edit state, 9))
   expect not is_allowed(manager_role, state => state.strains.remove("oyster"))
+}
+
+test "a container is never edited or removed" {
+  expect not is_allowed(manager_role, state => put_container(edit state, "j2", ["p1"]))
+  expect not is_allowed(manager_role, state => state.containers.remove("j2"))
+}
+
+test "a new container is within its strain's limit" {
+  expect is_allowed(grower_role, state => put_container(edit state, "new", ["p1", "j1"]))
+  expect not is_allowed(grower_role, state => put_container(edit state, "new", ["p1", "j1", "j2"]))
+  expect not is_allowed(grower_role, state => put_container(edit state, "new", [], "unknown"))
 }

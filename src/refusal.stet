@@ -1,0 +1,13 @@
+// Why the ledger turns down a well-formed request.
+import error
+
+pub type Refusal = unknown_strain | unknown_container | label_taken
+
+// The case's name is the code that the client gets.
+pub fn Refusal.to_error(self) -> error.Error {
+  match self {
+    :unknown_strain => error.new(404, "no manager has set a limit for that strain", code: "{self}")
+    :unknown_container => error.new(404, "no container has that label", code: "{self}")
+    :label_taken => error.conflict("another container already has that label", code: "{self}")
+  }
+}
