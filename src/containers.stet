@@ -9,17 +9,21 @@ import ./state { Container, database, Kind, Name, stamp, Stamp }
 
 pub fn add_routes(edit router: http.Router<Text>) {
   router.write("POST /cultures", start_culture)
+  router.write("POST /transfers", transfer)
   router.read("GET /containers/:label", show)
 }
 
-data ContainerView is Json {
+data ContainerView {
   label: Text,
   strain: Text,
   kind: Kind,
   generation: Int,
+  parent: Text?,
   ancestors: List<Text>,
   recorded: Stamp,
 }
+
+ContainerView is Json { writes_null = true }
 
 fn view(label: Str, container: Container) -> ContainerView {
   ContainerView {
@@ -27,6 +31,7 @@ fn view(label: Str, container: Container) -> ContainerView {
     strain: container.strain,
     kind: container.kind,
     generation: container.generation(),
+    parent: container.parent(),
     ancestors: container.ancestors,
     recorded: container.recorded,
   }
@@ -41,6 +46,18 @@ fn start_culture(grower: Grower, request: Request, new: NewCulture) -> Response 
     }
 
     Created(view(new.label, plate)).respond()
+  })
+}
+
+data NewTransfer is Json { source: Name, label: Name, kind: Kind }
+
+fn transfer(grower: Grower, request: Request, new: NewTransfer) -> Response {
+  database.write(request, grower, (state, tx) => {
+    child = lineage.transfer(edit state, new.source, new.label, new.kind, stamp(tx)) catch refusal {
+      fail refusal.to_error()
+    }
+
+    Created(view(new.label, child)).respond()
   })
 }
 

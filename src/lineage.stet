@@ -1,6 +1,6 @@
 // How the family tree grows. Nothing here knows about HTTP.
 import ./refusal { Refusal }
-import ./state { Container, Stamp, State }
+import ./state { Container, Kind, Stamp, State }
 
 // Records a plate that descends from nothing on the farm, and so is generation 0.
 pub fn start_culture(edit state: State, label: Str, strain: Str, recorded: Stamp) -> Container {
@@ -17,4 +17,44 @@ pub fn start_culture(edit state: State, label: Str, strain: Str, recorded: Stamp
   plate = Container { strain, kind: :plate, ancestors: [], recorded }
   state.containers.insert(label, plate)
   plate
+}
+
+// Records a new container that was seeded from the one labeled `source`.
+pub fn transfer(
+  edit state: State,
+  source: Str,
+  label: Str,
+  kind: Kind,
+  recorded: Stamp,
+) -> Container {
+  claim succeeds == (can_seed(old state, source) and not old state.containers.has(label))
+  claim if succeeds {
+    old state.containers.row(source) is some(parent)
+      and state.containers.row(label) == some(result)
+      and result.parent() == some(source)
+      and result.generation() == parent.generation() + 1
+      and result.kind == kind
+  }
+
+  parent = state.containers.get(source) else fail Refusal.unknown_container
+  if state.containers.has(label) { fail Refusal.label_taken }
+
+  strain = state.strains.get(parent.strain) else panic("a strain is never removed")
+  if parent.generation() >= strain.generation_limit { fail Refusal.generation_limit }
+
+  child = Container {
+    strain: parent.strain,
+    kind,
+    ancestors: parent.ancestors + [source],
+    recorded,
+  }
+
+  state.containers.insert(label, child)
+  child
+}
+
+spec fn can_seed(state: State, label: Str) -> Bool {
+  state.containers.row(label) is some(container)
+    and state.strains.row(container.strain) is some(strain)
+    and container.ancestors.size + 1 <= strain.generation_limit
 }

@@ -93,3 +93,62 @@ test "a culture needs a known strain, and a label that's well formed and free" {
     expect is_refused(start_culture("p".repeat(64)), 409, "label_taken")
   })
 }
+
+fn transfer(source: Str, label: Str, kind: Str = "jar", by: TestClient = grower()) -> Reply {
+  by.post(
+    "/transfers",
+    json.object().put("source", source).put("label", label).put("kind", kind).finish(),
+  )
+}
+
+// p1 ─┬─ j1 ── j3 ── b1      The limit is 3, which b1 has reached.
+//     └─ j2 ── b2
+fn with_farm(scene: fn()) {
+  with_server(() => {
+    expect set_limit(manager(), "oyster", 3).status() == 201
+    expect start_culture("p1").status() == 201
+    for (source, label) in [("p1", "j1"), ("p1", "j2"), ("j1", "j3")] {
+      expect transfer(source, label).status() == 201
+    }
+
+    for (source, label) in [("j3", "b1"), ("j2", "b2")] {
+      expect transfer(source, label, "block").status() == 201
+    }
+
+    scene()
+  })
+}
+
+test "each transfer adds one generation, and keeps the strain and the ancestors" {
+  with_farm(() => {
+    block = grower().get("/containers/b1")
+    expect block.int_at("generation") == 3 and block.text_at("parent") == "j3"
+    expect block.json_at("ancestors") == `["p1","j1","j3"]`
+    expect block.text_at("strain") == "oyster" and block.text_at("kind") == "block"
+    expect transfer("b2", "p2", "plate").int_at("generation") == 3
+  })
+}
+
+test "a transfer needs a known source, a known kind and a free label" {
+  with_farm(() => {
+    expect is_refused(transfer("nothing", "new"), 404, "unknown_container")
+    expect is_refused(transfer("new", "new"), 404, "unknown_container")
+    expect is_refused(transfer("j3", "p1"), 409, "label_taken")
+    expect transfer("j1", "new", "bucket").status() == 400
+  })
+}
+
+test "a transfer is held to the limit that its own strain has at the time" {
+  with_farm(() => {
+    _ = set_limit(manager(), "shiitake", 9)
+    expect is_refused(transfer("b1", "new"), 409, "generation_limit")
+    expect grower().get("/containers/new").status() == 404
+
+    _ = set_limit(manager(), "oyster", 4)
+    expect transfer("b1", "new").int_at("generation") == 4
+
+    _ = set_limit(manager(), "oyster", 0)
+    expect is_refused(transfer("p1", "newer"), 409, "generation_limit")
+    expect grower().get("/containers/new").status() == 200
+  })
+}

@@ -1,7 +1,7 @@
 // Why the ledger turns down a well-formed request.
 import error
 
-pub type Refusal = unknown_strain | unknown_container | label_taken
+pub type Refusal = unknown_strain | unknown_container | label_taken | generation_limit
 
 // The case's name is the code that the client gets.
 pub fn Refusal.to_error(self) -> error.Error {
@@ -9,5 +9,7 @@ pub fn Refusal.to_error(self) -> error.Error {
     :unknown_strain => error.new(404, "no manager has set a limit for that strain", code: "{self}")
     :unknown_container => error.new(404, "no container has that label", code: "{self}")
     :label_taken => error.conflict("another container already has that label", code: "{self}")
+    :generation_limit =>
+      error.conflict("that would pass the strain's generation limit", code: "{self}")
   }
 }

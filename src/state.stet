@@ -34,6 +34,8 @@ pub data Container {
 
 pub fn Container.generation(self) -> Int { @ancestors.size }
 
+pub fn Container.parent(self) -> Str? { @ancestors.last() }
+
 pub type State {
   pub strains: store.Table<Text, Strain> = store.Table(),        // by name
   pub containers: store.Table<Text, Container> = store.Table(),  // by label
@@ -59,6 +61,17 @@ pub State is saved_state.Stored {
     tree_is_fixed = containers.all_old_rows(before.containers, _ => false)
     kept_tree = tx.keeps_rule("a container is never edited or removed", tree_is_fixed)
     proved require kept_tree
+
+    follows_parent = containers.all_changes(before.containers, (_, _, new) => {
+      container = new else return true
+      parent_label = container.ancestors.last() else return true
+      parent = containers.get(parent_label) else return false
+      container.strain == parent.strain and container.ancestors == parent.ancestors + [parent_label]
+    })
+
+    kept_descent =
+      tx.keeps_rule("a container has its parent's strain and ancestors", follows_parent)
+    proved require kept_descent
 
     within_limit = containers.all_changes(before.containers, (_, _, new) => {
       container = new else return true

@@ -47,3 +47,13 @@ test "a new container is within its strain's limit" {
   expect not is_allowed(grower_role, state => put_container(edit state, "new", ["p1", "j1", "j2"]))
   expect not is_allowed(grower_role, state => put_container(edit state, "new", [], "unknown"))
 }
+
+test "a container has its parent's strain and ancestors" {
+  expect not is_allowed(grower_role, state => put_container(edit state, "new", ["j1"]))
+  expect not is_allowed(grower_role, state => put_container(edit state, "new", ["nothing"]))
+  expect not is_allowed(grower_role, state => put_container(edit state, "new", ["new"]))
+  expect not is_allowed(manager_role, state => {
+    state.strains.put("shiitake", Strain { generation_limit: 9, limit_set: earlier })
+    put_container(edit state, "new", ["p1"], "shiitake")
+  })
+}
