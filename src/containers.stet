@@ -1,11 +1,14 @@
 // The routes for plates, jars and blocks.
+import format
 import json { Json }
 import server/http { Created, Reply, Request, Response }
 import server/verbs { Verbs }
 import ./access { Grower }
 import ./lineage
+import ./quarantine
 import ./refusal { Refusal }
-import ./state { Container, database, Kind, Name, stamp, Stamp }
+import ./reports { ReportView }
+import ./state { Container, database, Kind, Name, stamp, Stamp, State }
 
 pub fn add_routes(edit router: http.Router<Text>) {
   router.write("POST /cultures", start_culture)
@@ -21,11 +24,12 @@ data ContainerView {
   parent: Text?,
   ancestors: List<Text>,
   recorded: Stamp,
+  quarantined: Bool,
 }
 
 ContainerView is Json { writes_null = true }
 
-fn view(label: Str, container: Container) -> ContainerView {
+fn view(state: State, label: Str, container: Container) -> ContainerView {
   ContainerView {
     label,
     strain: container.strain,
@@ -34,6 +38,7 @@ fn view(label: Str, container: Container) -> ContainerView {
     parent: container.parent(),
     ancestors: container.ancestors,
     recorded: container.recorded,
+    quarantined: quarantine.is_quarantined(state, label),
   }
 }
 
@@ -45,7 +50,7 @@ fn start_culture(grower: Grower, request: Request, new: NewCulture) -> Response 
       fail refusal.to_error()
     }
 
-    Created(view(new.label, plate)).respond()
+    Created(view(state, new.label, plate)).respond()
   })
 }
 
@@ -57,13 +62,19 @@ fn transfer(grower: Grower, request: Request, new: NewTransfer) -> Response {
       fail refusal.to_error()
     }
 
-    Created(view(new.label, child)).respond()
+    Created(view(state, new.label, child)).respond()
   })
 }
 
-fn show(_: Grower, request: Request, label: Str) -> ContainerView {
+data ContainerDetails is Json { container: format.Flat<ContainerView>, held_by: List<ReportView> }
+
+fn show(_: Grower, request: Request, label: Str) -> ContainerDetails {
   database.read(request, state => {
     container = state.containers.get(label) else fail Refusal.unknown_container.to_error()
-    view(label, container)
+    held_by = quarantine.holds(state, label).map(id => {
+      reports.view(id, state.reports.get(id) else panic("a hold is a stored report"))
+    })
+
+    ContainerDetails { container: format.Flat(view(state, label, container)), held_by }
   })
 }

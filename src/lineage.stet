@@ -1,4 +1,5 @@
 // How the family tree grows. Nothing here knows about HTTP.
+import ./quarantine { is_holding }
 import ./refusal { Refusal }
 import ./state { Container, Kind, Stamp, State }
 
@@ -38,6 +39,7 @@ pub fn transfer(
 
   parent = state.containers.get(source) else fail Refusal.unknown_container
   if state.containers.has(label) { fail Refusal.label_taken }
+  if quarantine.is_quarantined(state, source) { fail Refusal.quarantined }
 
   strain = state.strains.get(parent.strain) else panic("a strain is never removed")
   if parent.generation() >= strain.generation_limit { fail Refusal.generation_limit }
@@ -57,4 +59,5 @@ spec fn can_seed(state: State, label: Str) -> Bool {
   state.containers.row(label) is some(container)
     and state.strains.row(container.strain) is some(strain)
     and container.ancestors.size + 1 <= strain.generation_limit
+    and not any id: Text { is_holding(state, id, label) }
 }

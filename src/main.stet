@@ -9,12 +9,14 @@ import server/http
 import server/saved_state
 import ./access
 import ./containers
+import ./reports
 import ./state { database }
 import ./strains
 
 fn add_routes(edit router: http.Router<Text>, tokens_file: Path) {
   strains.add_routes(edit router)
   containers.add_routes(edit router)
+  reports.add_routes(edit router)
   router.health("/healthz", () => true)
   router.background(() => config.reload_tokens(tokens_file, 1s))
 }
@@ -27,7 +29,7 @@ fn main() {
   http_config = http.Config {
     max_body: 65_536,
     staff_role: access.manager_role,
-    logged_params: ["name", "label"],
+    logged_params: ["name", "id"],
   }
 
   // Check the settings first, since opening the data may upgrade it, and that can't be undone.

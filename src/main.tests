@@ -75,7 +75,8 @@ test "a culture starts on a plate at generation 0, which every grower can see" {
     created = start_culture("p1")
     expect created.status() == 201 and created.text_at("recorded.by") == "gus"
     expect created.text_at("kind") == "plate" and created.int_at("generation") == 0
-    expect signed_in("gwen").get("/containers/p1").body == created.body
+    expect signed_in("gwen").get("/containers/p1").json_at("recorded")
+      == created.json_at("recorded")
     expect anonymous().get("/containers/p1").status() == 401
     expect is_refused(grower().get("/containers/p2"), 404, "unknown_container")
   })
@@ -150,5 +151,71 @@ test "a transfer is held to the limit that its own strain has at the time" {
     _ = set_limit(manager(), "oyster", 0)
     expect is_refused(transfer("p1", "newer"), 409, "generation_limit")
     expect grower().get("/containers/new").status() == 200
+  })
+}
+
+fn file_report(label: Str, note: Str = "green mold") -> Reply {
+  grower().post("/reports", json.object().put("container", label).put("note", note).finish())
+}
+
+// Files a report, and returns its id.
+fn report(label: Str) -> Text { file_report(label).text_at("id") }
+
+// The ids of the reports that a grower is shown as holding a container.
+fn held_by(label: Str) -> List<Text> {
+  shown = grower().get("/containers/{label}")
+  ids = List.filled_by(Size(shown.int_at("held_by.size")), i => shown.text_at("held_by.{i}.id"))
+  expect shown.json_at("quarantined") == "{not ids.is_empty()}"
+  ids
+}
+
+test "a report holds its container and the descendants that were entered earlier" {
+  with_farm(() => {
+    id = report("j1")
+    for label in ["j1", "j3", "b1"] {
+      expect held_by(label) == [id]
+      expect is_refused(transfer(label, "new"), 409, "quarantined")
+    }
+
+    hold = grower().get("/containers/b1").json_at("held_by.0")
+    expect hold == grower().get("/reports/{id}").body
+    expect hold.contains(`"container":"j1","note":"green mold","filed":{"by":"gus"`)
+  })
+}
+
+test "a report leaves the parent and the sibling branches usable" {
+  with_farm(() => {
+    _ = report("j1")
+    for label in ["p1", "j2", "b2"] {
+      expect transfer(label, "from-{label}").status() == 201
+      expect held_by(label).is_empty() and held_by("from-{label}").is_empty()
+    }
+  })
+}
+
+test "a grower sees every report that holds a container, from the top of the tree down" {
+  with_farm(() => {
+    (on_block, on_plate, on_plate_again) = (report("b1"), report("p1"), report("p1"))
+    expect held_by("b1") == [on_plate, on_plate_again, on_block]
+    expect held_by("b2") == [on_plate, on_plate_again]
+  })
+}
+
+test "a report needs a known container, and its note is optional and limited" {
+  with_farm(() => {
+    expect is_refused(file_report("nothing"), 404, "unknown_container")
+    expect is_refused(grower().get("/reports/nothing"), 404, "unknown_report")
+    expect file_report("j1", "x".repeat(1001)).status() == 400
+    expect file_report("j1", "x".repeat(1000)).status() == 201
+    expect grower().post("/reports", `{"container":"j1"}`).status() == 201
+  })
+}
+
+test "a container has at most 100 open reports of its own" {
+  with_farm(() => {
+    for _ in 0..100 { _ = report("j1") }
+    expect is_refused(file_report("j1"), 409, "too_many_reports")
+    expect file_report("j3").status() == 201
+    expect grower().get("/containers/b1").int_at("held_by.size") == 101
   })
 }

@@ -1,7 +1,14 @@
 // Why the ledger turns down a well-formed request.
 import error
 
-pub type Refusal = unknown_strain | unknown_container | label_taken | generation_limit
+pub type Refusal =
+  | unknown_strain
+  | unknown_container
+  | label_taken
+  | generation_limit
+  | quarantined
+  | unknown_report
+  | too_many_reports
 
 // The case's name is the code that the client gets.
 pub fn Refusal.to_error(self) -> error.Error {
@@ -11,5 +18,8 @@ pub fn Refusal.to_error(self) -> error.Error {
     :label_taken => error.conflict("another container already has that label", code: "{self}")
     :generation_limit =>
       error.conflict("that would pass the strain's generation limit", code: "{self}")
+    :quarantined => error.conflict("the source is in quarantine", code: "{self}")
+    :unknown_report => error.new(404, "no report has that id", code: "{self}")
+    :too_many_reports => error.conflict("that container has too many open reports", code: "{self}")
   }
 }

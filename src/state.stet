@@ -36,9 +36,23 @@ pub fn Container.generation(self) -> Int { @ancestors.size }
 
 pub fn Container.parent(self) -> Str? { @ancestors.last() }
 
+pub type Note = Text where it.size <= 1000
+
+// A report of contamination. A quarantine isn't stored, but is worked out from the open reports
+// (quarantine.stet), so there's no flag that could fall out of step with them.
+pub data Report { container: Text, note: Note, filed: Stamp }
+
+// `open_on` finds the open reports on a container, by its label.
+pub data ReportIndexes { open_on: store.Index<Text> }
+
+ReportIndexes is store.Indexes<Text, Report> {
+  fn add_keys(edit self, _id: Text, report: Report) { @open_on.add(report.container) }
+}
+
 pub type State {
-  pub strains: store.Table<Text, Strain> = store.Table(),        // by name
+  pub strains: store.Table<Text, Strain> = store.Table(),  // by name
   pub containers: store.Table<Text, Container> = store.Table(),  // by label
+  pub reports: store.Table<Text, Report, store.InMemory, ReportIndexes> = store.Table(),  // by id
 }
 
 pub State is store.Tables
@@ -48,7 +62,8 @@ pub const database = saved_state.Database<State>.new()
 pub State is saved_state.Stored {
   // This runs after every change. If a rule is broken, nothing is saved.
   fn rules(before: State, after: State, edit tx: Tx) {
-    State { strains, containers } = after  // A new table won't compile until it's listed here.
+    // A new table won't compile until it's listed here.
+    State { strains, containers, reports } = after
 
     managers_set_limits = strains.all_changes(before.strains, (_, _, strain) => {
       strain is not none and tx.role >= manager_role
@@ -81,5 +96,17 @@ pub State is saved_state.Stored {
 
     kept_generations = tx.keeps_rule("a new container is within its strain's limit", within_limit)
     proved require kept_generations
+
+    drawn_clean = containers.all_changes(before.containers, (_, _, new) => {
+      container = new else return true
+      container.ancestors.all(label => before.reports.count_by(it => it.open_on, label) == 0)
+    })
+
+    kept_clean = tx.keeps_rule("nothing is drawn from quarantined material", drawn_clean)
+    proved require kept_clean
+
+    reports_are_kept = reports.all_old_rows(before.reports, _ => false)
+    kept_reports = tx.keeps_rule("a report is never edited or removed", reports_are_kept)
+    proved require kept_reports
   }
 }

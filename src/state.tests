@@ -4,13 +4,17 @@
 const grower_role = 0
 const earlier = Stamp { by: "mia", at: Moment.epoch() }
 
-// A plate, a jar from that plate, and a jar from that jar, which is at the limit.
+// A plate, a jar from that plate, and a jar from that jar, which is at the limit. A second plate
+// has been reported, and so its jar is in quarantine.
 fn farm() -> State {
   var state = State {}
   set_limit(edit state, 2)
   put_container(edit state, "p1", [])
   put_container(edit state, "j1", ["p1"])
   put_container(edit state, "j2", ["p1", "j1"])
+  put_container(edit state, "moldy", [])
+  put_container(edit state, "held", ["moldy"])
+  state.reports.put("r1", Report { container: "moldy", note: "", filed: earlier })
   state
 }
 
@@ -55,5 +59,17 @@ test "a container has its parent's strain and ancestors" {
   expect not is_allowed(manager_role, state => {
     state.strains.put("shiitake", Strain { generation_limit: 9, limit_set: earlier })
     put_container(edit state, "new", ["p1"], "shiitake")
+  })
+}
+
+test "nothing is drawn from quarantined material" {
+  expect not is_allowed(manager_role, state => put_container(edit state, "new", ["moldy"]))
+  expect not is_allowed(manager_role, state => put_container(edit state, "new", ["moldy", "held"]))
+}
+
+test "a report is never moved or removed" {
+  expect not is_allowed(manager_role, state => state.reports.remove("r1"))
+  expect not is_allowed(manager_role, state => {
+    _ = state.reports.update("r1", report => { report.container = "held" })
   })
 }

@@ -1,0 +1,77 @@
+// Which reports hold which containers. Nothing here knows about HTTP.
+import ./refusal { Refusal }
+import ./state { Container, Report, State }
+
+// The most open reports on one container. It keeps the list of a container's holds small enough to
+// send whole.
+const max_open_reports = 100
+
+// Whether the report `id` keeps the container `label` in quarantine. The claims use this.
+pub spec fn is_holding(state: State, id: Text, label: Text) -> Bool {
+  state.reports.row(id) is some(report)
+    and state.containers.row(label) is some(container)
+    and (report.container == label or container.ancestors.has(report.container))
+}
+
+// Returns the ids of the reports that hold a container, starting with those on its first plate.
+pub fn holds(state: State, label: Str) -> List<Text> {
+  claim every id: Text { result.has(id) == is_holding(state, id, label) }
+
+  container = state.containers.get(label) else return []
+  var ids = List<Text>()
+  for done, ancestor in container.ancestors {
+    invariant every id: Text {
+      ids.has(id)
+        == (state.reports.row(id) is some(report)
+          and container.ancestors[..done].has(report.container))
+    }
+
+    ids.append(open_reports(state, ancestor))
+  }
+
+  ids + open_reports(state, label)
+}
+
+// Returns the ids of the open reports on this very container, oldest first.
+fn open_reports(state: State, label: Str) -> List<Text> {
+  claim every id: Text {
+    result.has(id) == (state.reports.row(id) is some(report) and report.container == label)
+  }
+
+  state.reports.all_with_key(it => it.open_on, label).keys()
+}
+
+// Unlike `holds`, this takes the same time however many reports there are.
+pub fn is_quarantined(state: State, label: Str) -> Bool {
+  claim result == any id: Text { is_holding(state, id, label) }
+
+  container = state.containers.get(label) else return false
+  open_count(state, label) > 0
+    or container.ancestors.any(ancestor => open_count(state, ancestor) > 0)
+}
+
+fn open_count(state: State, label: Str) -> Int { state.reports.count_by(it => it.open_on, label) }
+
+// Saves a new report under an id that's not in use.
+pub fn file_report(edit state: State, id: Str, report: Report) {
+  claim succeeds
+    == (old state.containers.has(report.container)
+      and open_count(old state, report.container) < 100)
+  claim if succeeds {
+    every label: Text {
+      is_holding(state, id, label)
+        == (state.containers.row(label) is some(container)
+          and (label == report.container or container.ancestors.has(report.container)))
+    }
+  }
+
+  claim every other: Text, label: Text {
+    if other != id {
+      is_holding(state, other, label) == is_holding(old state, other, label)
+    }
+  }
+
+  if not state.containers.has(report.container) { fail Refusal.unknown_container }
+  if open_count(state, report.container) >= max_open_reports { fail Refusal.too_many_reports }
+  state.reports.insert(id, report)
+}
