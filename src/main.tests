@@ -217,5 +217,52 @@ test "a container has at most 100 open reports of its own" {
     expect is_refused(file_report("j1"), 409, "too_many_reports")
     expect file_report("j3").status() == 201
     expect grower().get("/containers/b1").int_at("held_by.size") == 101
+
+    expect clear(held_by("j1")[0]).status() == 200
+    expect file_report("j1").status() == 201
+  })
+}
+
+fn clear(id: Str, by: TestClient = manager()) -> Reply {
+  by.post("/reports/{id}/clear", `{"reason":"retested clean"}`)
+}
+
+test "only a manager lifts a quarantine, and the report stays on record" {
+  with_farm(() => {
+    id = report("j1")
+    expect clear(id, grower()).status() == 403 and clear(id, anonymous()).status() == 401
+    expect held_by("j3") == [id]
+
+    expect clear(id).status() == 200
+    expect held_by("j3").is_empty() and transfer("j3", "new").status() == 201
+
+    cleared = grower().get("/reports/{id}")
+    expect cleared.text_at("note") == "green mold"
+    expect cleared.text_at("clearance.reason") == "retested clean"
+    expect cleared.text_at("clearance.recorded.by") == "mia"
+    expect is_refused(clear(id), 409, "already_cleared")
+    expect is_refused(clear("nothing"), 404, "unknown_report")
+  })
+}
+
+test "clearing one report doesn't free what another covers, from above, below or the same place" {
+  (first_on, second_on) = each(("p1", "j3"), ("j3", "p1"), ("j1", "j1"))
+  with_farm(() => {
+    (first, second) = (report(first_on), report(second_on))
+    expect clear(first).status() == 200
+    expect held_by("j3") == [second] and held_by("b1") == [second]
+    expect is_refused(transfer("j3", "new"), 409, "quarantined")
+
+    expect clear(second).status() == 200
+    expect held_by("b1").is_empty() and transfer("j3", "new").status() == 201
+  })
+}
+
+test "a later report also holds what was seeded after a clearance" {
+  with_farm(() => {
+    _ = clear(report("j1"))
+    expect transfer("j1", "new").status() == 201
+    again = report("j1")
+    expect held_by("new") == [again]
   })
 }

@@ -1,6 +1,6 @@
 // Which reports hold which containers. Nothing here knows about HTTP.
 import ./refusal { Refusal }
-import ./state { Container, Report, State }
+import ./state { Clearance, Report, State }
 
 // The most open reports on one container. It keeps the list of a container's holds small enough to
 // send whole.
@@ -9,6 +9,7 @@ const max_open_reports = 100
 // Whether the report `id` keeps the container `label` in quarantine. The claims use this.
 pub spec fn is_holding(state: State, id: Text, label: Text) -> Bool {
   state.reports.row(id) is some(report)
+    and report.clearance is none
     and state.containers.row(label) is some(container)
     and (report.container == label or container.ancestors.has(report.container))
 }
@@ -23,6 +24,7 @@ pub fn holds(state: State, label: Str) -> List<Text> {
     invariant every id: Text {
       ids.has(id)
         == (state.reports.row(id) is some(report)
+          and report.is_open()
           and container.ancestors[..done].has(report.container))
     }
 
@@ -35,7 +37,8 @@ pub fn holds(state: State, label: Str) -> List<Text> {
 // Returns the ids of the open reports on this very container, oldest first.
 fn open_reports(state: State, label: Str) -> List<Text> {
   claim every id: Text {
-    result.has(id) == (state.reports.row(id) is some(report) and report.container == label)
+    result.has(id)
+      == (state.reports.row(id) is some(report) and report.is_open() and report.container == label)
   }
 
   state.reports.all_with_key(it => it.open_on, label).keys()
@@ -54,6 +57,7 @@ fn open_count(state: State, label: Str) -> Int { state.reports.count_by(it => it
 
 // Saves a new report under an id that's not in use.
 pub fn file_report(edit state: State, id: Str, report: Report) {
+  proved require report.is_open()
   claim succeeds
     == (old state.containers.has(report.container)
       and open_count(old state, report.container) < 100)
@@ -74,4 +78,24 @@ pub fn file_report(edit state: State, id: Str, report: Report) {
   if not state.containers.has(report.container) { fail Refusal.unknown_container }
   if open_count(state, report.container) >= max_open_reports { fail Refusal.too_many_reports }
   state.reports.insert(id, report)
+}
+
+// Marks an open report as cleared, and returns it.
+pub fn clear_report(edit state: State, id: Str, clearance: Clearance) -> Report {
+  claim succeeds == (old state.reports.row(id) is some(report) and report.clearance is none)
+  claim every label: Text { not is_holding(state, id, label) }
+
+  // No container is freed while another report covers it.
+  claim every other: Text, label: Text {
+    if other != id {
+      is_holding(state, other, label) == is_holding(old state, other, label)
+    }
+  }
+
+  var report = state.reports.get(id) else fail Refusal.unknown_report
+  if not report.is_open() { fail Refusal.already_cleared }
+
+  report.clearance = clearance
+  state.reports.put(id, report)
+  report
 }

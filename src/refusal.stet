@@ -9,6 +9,7 @@ pub type Refusal =
   | quarantined
   | unknown_report
   | too_many_reports
+  | already_cleared
 
 // The case's name is the code that the client gets.
 pub fn Refusal.to_error(self) -> error.Error {
@@ -21,5 +22,6 @@ pub fn Refusal.to_error(self) -> error.Error {
     :quarantined => error.conflict("the source is in quarantine", code: "{self}")
     :unknown_report => error.new(404, "no report has that id", code: "{self}")
     :too_many_reports => error.conflict("that container has too many open reports", code: "{self}")
+    :already_cleared => error.conflict("that report has already been cleared", code: "{self}")
   }
 }

@@ -2,20 +2,28 @@
 import json { Json }
 import server/http { Created, Reply, Request, Response }
 import server/verbs { Verbs }
-import ./access { Grower }
+import ./access { Grower, Manager }
 import ./quarantine
 import ./refusal { Refusal }
-import ./state { database, Name, Note, Report, stamp, Stamp }
+import ./state { Clearance, database, Name, Note, Report, stamp, Stamp }
 
 pub fn add_routes(edit router: http.Router<Text>) {
   router.write("POST /reports", file_report)
   router.read("GET /reports/:id", show)
+  router.write("POST /reports/:id/clear", clear_report)
 }
 
-pub data ReportView is Json { id: Text, container: Text, note: Text, filed: Stamp }
+pub data ReportView { id: Text, container: Text, note: Text, filed: Stamp, clearance: Clearance? }
+pub ReportView is Json { writes_null = true }
 
 pub fn view(id: Str, report: Report) -> ReportView {
-  ReportView { id, container: report.container, note: report.note, filed: report.filed }
+  ReportView {
+    id,
+    container: report.container,
+    note: report.note,
+    filed: report.filed,
+    clearance: report.clearance,
+  }
 }
 
 data NewReport is Json { container: Name, note: Note = "" }
@@ -32,5 +40,18 @@ fn file_report(grower: Grower, request: Request, new: NewReport) -> Response {
 fn show(_: Grower, request: Request, id: Str) -> ReportView {
   database.read(request, state => {
     view(id, state.reports.get(id) else fail Refusal.unknown_report.to_error())
+  })
+}
+
+data NewClearance is Json { reason: Note = "" }
+
+fn clear_report(manager: Manager, request: Request, id: Str, new: NewClearance) -> Response {
+  database.write(request, manager, (state, tx) => {
+    clearance = Clearance { reason: new.reason, recorded: stamp(tx) }
+    report = quarantine.clear_report(edit state, id, clearance) catch refusal {
+      fail refusal.to_error()
+    }
+
+    http.json_of(200, view(id, report))
   })
 }

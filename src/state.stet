@@ -38,15 +38,22 @@ pub fn Container.parent(self) -> Str? { @ancestors.last() }
 
 pub type Note = Text where it.size <= 1000
 
+// A manager's decision that a report no longer holds anything.
+pub data Clearance { reason: Note, recorded: Stamp }
+
 // A report of contamination. A quarantine isn't stored, but is worked out from the open reports
 // (quarantine.stet), so there's no flag that could fall out of step with them.
-pub data Report { container: Text, note: Note, filed: Stamp }
+pub data Report { container: Text, note: Note, filed: Stamp, clearance: Clearance? = none }
+
+pub fn Report.is_open(self) -> Bool { @clearance is none }
 
 // `open_on` finds the open reports on a container, by its label.
 pub data ReportIndexes { open_on: store.Index<Text> }
 
 ReportIndexes is store.Indexes<Text, Report> {
-  fn add_keys(edit self, _id: Text, report: Report) { @open_on.add(report.container) }
+  fn add_keys(edit self, _id: Text, report: Report) {
+    if report.is_open() { @open_on.add(report.container) }
+  }
 }
 
 pub type State {
@@ -105,8 +112,13 @@ pub State is saved_state.Stored {
     kept_clean = tx.keeps_rule("nothing is drawn from quarantined material", drawn_clean)
     proved require kept_clean
 
-    reports_are_kept = reports.all_old_rows(before.reports, _ => false)
-    kept_reports = tx.keeps_rule("a report is never edited or removed", reports_are_kept)
+    only_cleared = reports.all_changes(before.reports, (_, old_report, new_report) => {
+      report = new_report else return false
+      was = old_report else return report.is_open()
+      tx.role >= manager_role and was == Report { ..report, clearance: none }
+    })
+
+    kept_reports = tx.keeps_rule("a report only changes when a manager clears it", only_cleared)
     proved require kept_reports
   }
 }

@@ -73,3 +73,25 @@ test "a report is never moved or removed" {
     _ = state.reports.update("r1", report => { report.container = "held" })
   })
 }
+
+fn clear(edit state: State, id: Str, note: Note = "") {
+  clearance = Clearance { reason: "", recorded: earlier }
+  state.reports.put(id, Report { container: "moldy", note, filed: earlier, clearance })
+}
+
+test "only a manager clears a report, and changes nothing else in it" {
+  expect is_allowed(manager_role, state => clear(edit state, "r1"))
+  expect not is_allowed(grower_role, state => clear(edit state, "r1"))
+  expect not is_allowed(manager_role, state => clear(edit state, "r1", "rewritten"))
+  expect not is_allowed(manager_role, state => clear(edit state, "never-open"))
+}
+
+test "a clearance is never undone or replaced" {
+  var before = farm()
+  clear(edit before, "r1")
+  var after = copy before, tx = saved_state.fake_tx("mia", Moment.epoch(), manager_role)
+  replacement: Clearance? = each(none, Clearance { reason: "rewritten", recorded: earlier })
+  _ = after.reports.update("r1", report => { report.clearance = replacement })
+  saved_state.run_rules(before, after, edit tx)
+  expect tx.broken_rule is not none
+}
