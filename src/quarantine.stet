@@ -99,3 +99,36 @@ pub fn clear_report(edit state: State, id: Str, clearance: Clearance) -> Report 
   state.reports.put(id, report)
   report
 }
+
+// `is_holding` trusts each container's list of ancestors. The next two proofs say what it comes to
+// in terms of parents, so that a wrong list couldn't hide contamination or spread it.
+
+// A container is held by its own open reports and by whatever holds its parent, and by no others.
+pub proof fn holds_are_inherited(state: State, id: Text, label: Text) {
+  require state.is_tree()
+  claim if state.containers.row(label) is some(container) {
+    is_holding(state, id, label)
+      == ((state.reports.row(id) is some(report)
+          and report.clearance is none
+          and report.container == label)
+        or (container.ancestors.last() is some(parent) and is_holding(state, id, parent)))
+  }
+}
+
+// Apart from its own container, a report only holds later generations, so never a parent or a
+// sibling.
+pub proof fn holds_only_reach_down(state: State, id: Text, label: Text) {
+  require state.is_tree(), is_holding(state, id, label)
+  claim state.reports.row(id) is some(report)
+    and (report.container == label
+      or generation_of(state, report.container) < generation_of(state, label))
+  decreases generation_of(state, label)
+
+  if state.containers.row(label) is some(container) and container.ancestors.last() is some(parent) {
+    if is_holding(state, id, parent) { holds_only_reach_down(state, id, parent) }
+  }
+}
+
+spec fn generation_of(state: State, label: Text) -> Int {
+  state.containers.row(label)?.ancestors.size else 0
+}

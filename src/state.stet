@@ -64,6 +64,19 @@ pub type State {
 
 pub State is store.Tables
 
+// Whether each container's list of ancestors is what following its parents would give.
+pub spec fn State.is_tree(self) -> Bool {
+  every label: Text {
+    if @containers.row(label) is some(child) and child.ancestors.last() is some(parent_label) {
+      @containers.row(parent_label) is some(parent)
+        and child.ancestors == parent.ancestors + [parent_label]
+    }
+  }
+}
+
+// A new ledger is a tree, and `rules` proves that every change keeps it one.
+pub proof fn starts_as_tree() { claim State {}.is_tree() }
+
 pub const database = saved_state.Database<State>.new()
 
 pub State is saved_state.Stored {
@@ -120,5 +133,9 @@ pub State is saved_state.Stored {
 
     kept_reports = tx.keeps_rule("a report only changes when a manager clears it", only_cleared)
     proved require kept_reports
+
+    if not tx.skips_proof {
+      proved require if before.is_tree() { after.is_tree() }
+    }
   }
 }
