@@ -5,6 +5,7 @@ import server/http { Created, Reply, Request, Response }
 import server/verbs { Verbs }
 import ./access { Grower }
 import ./lineage
+import ./paging { Page, Wanted }
 import ./quarantine
 import ./refusal { Refusal }
 import ./reports { ReportView }
@@ -13,7 +14,9 @@ import ./state { Container, database, Kind, Name, stamp, Stamp, State }
 pub fn add_routes(edit router: http.Router<Text>) {
   router.write("POST /cultures", start_culture)
   router.write("POST /transfers", transfer)
+  router.read("GET /containers", list)
   router.read("GET /containers/:label", show)
+  router.read("GET /containers/:label/descendants", list_descendants)
 }
 
 data ContainerView {
@@ -76,5 +79,25 @@ fn show(_: Grower, request: Request, label: Str) -> ContainerDetails {
     })
 
     ContainerDetails { container: format.Flat(view(state, label, container)), held_by }
+  })
+}
+
+fn list(_: Grower, request: Request, wanted: Wanted) -> Page<ContainerView> {
+  database.read(request, state => {
+    rows = state.containers.all()
+    paging.reply(rows.page(wanted.cursor, wanted.limit, (label, row) => view(state, label, row)))
+  })
+}
+
+fn list_descendants(
+  _: Grower,
+  request: Request,
+  label: Str,
+  wanted: Wanted,
+) -> Page<ContainerView> {
+  database.read(request, state => {
+    if not state.containers.has(label) { fail Refusal.unknown_container.to_error() }
+    rows = state.containers.all_with_key(it => it.ancestor, label)
+    paging.reply(rows.page(wanted.cursor, wanted.limit, (found, row) => view(state, found, row)))
   })
 }

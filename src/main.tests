@@ -266,3 +266,47 @@ test "a later report also holds what was seeded after a clearance" {
     expect held_by("new") == [again]
   })
 }
+
+// One field of each item on a page.
+fn column(page: Reply, field: Str) -> List<Text> {
+  List.filled_by(Size(page.int_at("items.size")), i => page.text_at("items.{i}.{field}"))
+}
+
+test "strains are listed by name" {
+  with_farm(() => {
+    _ = set_limit(manager(), "enoki", 2)
+    expect column(grower().get("/strains"), "name") == ["enoki", "oyster"]
+  })
+}
+
+test "containers are listed by label, a page at a time" {
+  with_farm(() => {
+    first = grower().get("/containers?limit=4")
+    expect column(first, "label") == ["b1", "b2", "j1", "j2"]
+    last = grower().get("/containers?limit=4&cursor={first.text_at("next")}")
+    expect column(last, "label") == ["j3", "p1"] and last.json_at("next") == "null"
+    expect grower().get("/containers?limit=0").status() == 400
+  })
+}
+
+test "a container's descendants are listed with their parents and their quarantines" {
+  with_farm(() => {
+    _ = report("j3")
+    family = grower().get("/containers/p1/descendants")
+    expect column(family, "label") == ["b1", "b2", "j1", "j2", "j3"]
+    expect column(family, "parent") == ["j3", "j2", "p1", "p1", "j1"]
+    expect column(family, "quarantined") == ["true", "false", "false", "false", "true"]
+    expect column(grower().get("/containers/j1/descendants"), "label") == ["b1", "j3"]
+    expect column(grower().get("/containers/b1/descendants"), "label").is_empty()
+    expect is_refused(grower().get("/containers/nothing/descendants"), 404, "unknown_container")
+  })
+}
+
+test "open and cleared reports are listed apart, newest first" {
+  with_farm(() => {
+    (first, second, third) = (report("j2"), report("p1"), report("j1"))
+    _ = clear(second)
+    expect column(grower().get("/reports"), "id") == [third, first]
+    expect column(grower().get("/reports?status=cleared"), "id") == [second]
+  })
+}

@@ -3,12 +3,14 @@ import json { Json }
 import server/http { Created, Reply, Request, Response }
 import server/verbs { Verbs }
 import ./access { Grower, Manager }
+import ./paging { Page, Wanted }
 import ./quarantine
 import ./refusal { Refusal }
 import ./state { Clearance, database, Name, Note, Report, stamp, Stamp }
 
 pub fn add_routes(edit router: http.Router<Text>) {
   router.write("POST /reports", file_report)
+  router.read("GET /reports", list)
   router.read("GET /reports/:id", show)
   router.write("POST /reports/:id/clear", clear_report)
 }
@@ -34,6 +36,16 @@ fn file_report(grower: Grower, request: Request, new: NewReport) -> Response {
     report = Report { container: new.container, note: new.note, filed: stamp(tx) }
     quarantine.file_report(edit state, id, report) catch refusal { fail refusal.to_error() }
     Created(view(id, report)).respond()
+  })
+}
+
+type Status = open | cleared
+data Filter is http.Query { status: Status = :open }
+
+fn list(_: Grower, request: Request, filter: Filter, wanted: Wanted) -> Page<ReportView> {
+  database.read(request, state => {
+    rows = state.reports.all_with_key(it => it.is_open, filter.status is :open).reversed()
+    paging.reply(rows.page(wanted.cursor, wanted.limit, (id, report) => view(id, report)))
   })
 }
 

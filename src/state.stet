@@ -36,6 +36,15 @@ pub fn Container.generation(self) -> Int { @ancestors.size }
 
 pub fn Container.parent(self) -> Str? { @ancestors.last() }
 
+// `ancestor` finds everything that descends from a container, by its label.
+pub data ContainerIndexes { ancestor: store.Index<Text> }
+
+ContainerIndexes is store.Indexes<Text, Container> {
+  fn add_keys(edit self, _label: Text, container: Container) {
+    for label in container.ancestors { @ancestor.add(label) }
+  }
+}
+
 pub type Note = Text where it.size <= 1000
 
 // A manager's decision that a report no longer holds anything.
@@ -48,17 +57,19 @@ pub data Report { container: Text, note: Note, filed: Stamp, clearance: Clearanc
 pub fn Report.is_open(self) -> Bool { @clearance is none }
 
 // `open_on` finds the open reports on a container, by its label.
-pub data ReportIndexes { open_on: store.Index<Text> }
+pub data ReportIndexes { open_on: store.Index<Text>, is_open: store.Index<Bool> }
 
 ReportIndexes is store.Indexes<Text, Report> {
   fn add_keys(edit self, _id: Text, report: Report) {
+    @is_open.add(report.is_open())
     if report.is_open() { @open_on.add(report.container) }
   }
 }
 
 pub type State {
   pub strains: store.Table<Text, Strain> = store.Table(),  // by name
-  pub containers: store.Table<Text, Container> = store.Table(),  // by label
+  // by label
+  pub containers: store.Table<Text, Container, store.InMemory, ContainerIndexes> = store.Table(),
   pub reports: store.Table<Text, Report, store.InMemory, ReportIndexes> = store.Table(),  // by id
 }
 

@@ -2,15 +2,26 @@
 import json { Json }
 import server/http { Request, Response }
 import server/verbs { Verbs }
-import ./access { Manager }
+import ./access { Grower, Manager }
+import ./paging { Page, Wanted }
 import ./state { database, GenerationLimit, Name, stamp, Stamp, Strain }
 
-pub fn add_routes(edit router: http.Router<Text>) { router.write("PUT /strains/:name", set_limit) }
+pub fn add_routes(edit router: http.Router<Text>) {
+  router.read("GET /strains", list)
+  router.write("PUT /strains/:name", set_limit)
+}
 
 data StrainView is Json { name: Text, generation_limit: Int, limit_set: Stamp }
 
 fn view(name: Str, strain: Strain) -> StrainView {
   StrainView { name, generation_limit: strain.generation_limit, limit_set: strain.limit_set }
+}
+
+fn list(_: Grower, request: Request, wanted: Wanted) -> Page<StrainView> {
+  database.read(request, state => {
+    rows = state.strains.all()
+    paging.reply(rows.page(wanted.cursor, wanted.limit, (name, strain) => view(name, strain)))
+  })
 }
 
 data NewLimit is Json { generation_limit: GenerationLimit }

@@ -1,0 +1,16 @@
+// How lists are sent, a page at a time.
+import json { Json }
+import server/http
+import server/store
+
+pub type PageSize = Int where 1 <= it <= 200
+
+// `cursor` is the previous page's `next`.
+pub data Wanted is http.Query { cursor: Text = "", limit: PageSize = 50 }
+
+pub data Page<Item: Owned> { items: List<Item>, next: Text? }
+pub Page<Item: Json> is Json { writes_null = true }
+
+pub fn reply<Item: Owned>(take page: store.Page<Item>) -> Page<Item> {
+  Page { items: page.items, next: page.next }
+}
