@@ -1,6 +1,8 @@
 // These tests run the real server on a simulated network, disk and clock.
 import json
-import server/scenarios { Reply, TestClient, anonymous, as_user, kill, start, wait, write_file }
+import server/scenarios {
+  Reply, TestClient, anonymous, as_user, kill, power_loss, start, wait, write_file,
+}
 
 with scenarios
 
@@ -308,5 +310,75 @@ test "open and cleared reports are listed apart, newest first" {
     _ = clear(second)
     expect column(grower().get("/reports"), "id") == [third, first]
     expect column(grower().get("/reports?status=cleared"), "id") == [second]
+  })
+}
+
+// A plain model, written from SPEC.md. It keeps only each container's parent, and calls nothing of
+// the server's.
+data ModelReport { id: Text, container: Text, is_cleared: Bool = false }
+data Model { limit: Int, parents: Map<Text, Text>, reports: List<ModelReport> = [] }
+
+fn Model.generation(self, label: Str) -> Int {
+  if @parents.get(label) is some(parent) { @generation(parent) + 1 } else { 0 }
+}
+
+fn Model.held_by(self, label: Str) -> List<Text> {
+  own = @reports.filter(it => it.container == label and not it.is_cleared).map(it => copy it.id)
+  if @parents.get(label) is some(parent) { @held_by(parent) + own } else { own }
+}
+
+// A step's number picks among the containers or the reports that there are by then.
+type Pick = Int where 0 <= it < 12
+type SmallLimit = Int where 0 <= it <= 5
+type Step = transfer(Pick) | report(Pick) | clear(Pick) | set_limit(SmallLimit) | power_loss
+type Steps = List<Step> where it.size <= 16
+
+test "the server agrees with a plain model of the farm" (steps: Steps) {
+  set_time_limit(120s)
+  with_farm(() => {
+    var labels: List<Text> = ["p1", "j1", "j2", "j3", "b1", "b2"]
+    var model = Model {
+      limit: 3,
+      parents: Map.of_pairs([("j1", "p1"), ("j2", "p1"), ("j3", "j1"), ("b1", "j3"), ("b2", "j2")]),
+    }
+
+    for number, step in steps {
+      match step {
+        :transfer(pick) => {
+          (source, label) = (copy labels[pick % labels.size], "new{number}")
+          reply = transfer(source, label)
+          if not model.held_by(source).is_empty() {
+            expect is_refused(reply, 409, "quarantined")
+          } else if model.generation(source) + 1 > model.limit {
+            expect is_refused(reply, 409, "generation_limit")
+          } else {
+            expect reply.int_at("generation") == model.generation(source) + 1
+            model.parents[label] = source
+            labels.push(label)
+          }
+        }
+        :report(pick) => {
+          container = labels[pick % labels.size]
+          model.reports.push(ModelReport { id: report(container), container })
+        }
+        :clear(pick) => if not model.reports.is_empty() {
+          edit picked = model.reports[pick % model.reports.size]
+          expect clear(picked.id).status() == if picked.is_cleared { 409 } else { 200 }
+          picked.is_cleared = true
+        }
+        :set_limit(limit) => {
+          expect set_limit(manager(), "oyster", limit).status() == 200
+          model.limit = limit
+        }
+        :power_loss => {
+          power_loss()
+          start([])
+        }
+      }
+
+      for label in labels { expect held_by(label) == model.held_by(label) }
+    }
+
+    expect column(grower().get("/containers"), "label") == labels.sorted()
   })
 }
