@@ -1,5 +1,8 @@
 // These tests run the real server on a simulated network, disk and clock.
 import json
+import tasks
+import server/access_test { Customer }
+import server/request_search
 import server/scenarios {
   Reply, TestClient, anonymous, as_user, kill, power_loss, start, wait, write_file,
 }
@@ -381,4 +384,82 @@ test "the server agrees with a plain model of the farm" (steps: Steps) {
 
     expect column(grower().get("/containers"), "label") == labels.sorted()
   })
+}
+
+// With `only: []` there are no faults, and each run tries another order of the server's tasks.
+test "a transfer that races a report is either refused or held by it" {
+  with_farm(() => {
+    replies = simulate(only: [], () => tasks.map_index(2, i => {
+      if i == 0 { file_report("j1") } else { transfer("j3", "new", by: signed_in("gwen")) }
+    }))
+
+    if replies[1].status() == 201 {
+      expect held_by("new") == [replies[0].text_at("id")]
+    } else {
+      expect is_refused(replies[1], 409, "quarantined")
+      expect grower().get("/containers/new").status() == 404
+    }
+  })
+}
+
+test "when two clearances race each other and a new report, the new report still holds" {
+  with_farm(() => {
+    id = report("j1")
+    replies = simulate(only: [], () => tasks.map_index(3, i => {
+      if i == 0 { file_report("j1") } else { clear(id) }
+    }))
+
+    expect replies[1..].map(reply => reply.status()).sorted() == [200, 409]
+    expect held_by("b1") == [replies[0].text_at("id")]
+  })
+}
+
+test "when two growers race for a label, it goes to one of them" {
+  with_farm(() => {
+    sources = ["j1", "j2"]
+    replies = simulate(only: [], () => tasks.map_index(2, i => transfer(sources[i], "new")))
+    expect replies.map(reply => reply.status()).sorted() == [201, 409]
+    winner = if replies[0].status() == 201 { "j1" } else { "j2" }
+    expect grower().get("/containers/new").text_at("parent") == winner
+  })
+}
+
+fn file_report_once(key: Int) -> Reply {
+  grower().with_header("idempotency-key", "key-{key}").post("/reports", `{"container":"j1"}`)
+}
+
+// Each run has another fault: a crash, a power loss, a full disk or a failed sync.
+test "whatever fails, an acknowledged report holds, and a retry doesn't file it twice" {
+  with_farm(() => {
+    replies = simulate(() => tasks.map_index(2, key => file_report_once(key)))
+    for reply in replies {
+      if reply.end is :status(201) { expect held_by("b1").has(reply.text_at("id")) }
+    }
+
+    ids = tasks.map_index(2, key => file_report_once(key).text_at("id"))
+    expect held_by("b1").sorted() == ids.sorted()
+  })
+}
+
+// The whole farm shares one ledger, so a "customer" here is just one culture's records.
+fn set_up_customer(name: Str) -> Customer {
+  _ = set_limit(manager(), name, 2)
+  _ = start_culture("{name}-plate", name)
+  _ = transfer("{name}-plate", "{name}-jar")
+  _ = transfer("{name}-jar", "{name}-block", "block")
+  _ = clear(report("{name}-plate"))
+  _ = report("{name}-block")
+  Customer {
+    people: [manager(), grower()],
+    refused: [(grower(), "PUT /strains/*"), (grower(), "POST /reports/:id/clear")],
+  }
+}
+
+test "every route needs a token, and a grower is refused by the managers' routes" {
+  set_time_limit(5m)
+  access_test.run(with_server, set_up_customer, [:shared("/*")])
+}
+
+test "no sequence of requests breaks a rule, panics or gets a 500" (seed: request_search.Seed) {
+  request_search.run(with_server, seed, set_up_customer)
 }
