@@ -8,7 +8,6 @@ import ./lineage
 import ./paging { Page, Wanted }
 import ./quarantine
 import ./refusal { Refusal }
-import ./reports { ReportView }
 import ./state { Container, database, Kind, Name, stamp, Stamp, State }
 
 pub fn add_routes(edit router: http.Router<Text>) {
@@ -69,13 +68,18 @@ fn transfer(grower: Grower, request: Request, new: NewTransfer) -> Response {
   })
 }
 
-data ContainerDetails is Json { container: format.Flat<ContainerView>, held_by: List<ReportView> }
+// A report that holds a container. Its note is left out, since a container can have thousands of
+// holds, and they all have to fit in one reply.
+data Hold { id: Text, container: Text, filed: Stamp }
+
+data ContainerDetails is Json { container: format.Flat<ContainerView>, held_by: List<Hold> }
 
 fn show(_: Grower, request: Request, label: Str) -> ContainerDetails {
   database.read(request, state => {
     container = state.containers.get(label) else fail Refusal.unknown_container.to_error()
     held_by = quarantine.holds(state, label).map(id => {
-      reports.view(id, state.reports.get(id) else panic("a hold is a stored report"))
+      report = state.reports.get(id) else panic("a hold is a stored report")
+      Hold { id, container: report.container, filed: report.filed }
     })
 
     ContainerDetails { container: format.Flat(view(state, label, container)), held_by }

@@ -182,9 +182,10 @@ test "a report holds its container and the descendants that were entered earlier
       expect is_refused(transfer(label, "new"), 409, "quarantined")
     }
 
-    hold = grower().get("/containers/b1").json_at("held_by.0")
-    expect hold == grower().get("/reports/{id}").body
-    expect hold.contains(`"container":"j1","note":"green mold","filed":{"by":"gus"`)
+    (block, filed) = (grower().get("/containers/b1"), grower().get("/reports/{id}"))
+    expect block.text_at("held_by.0.container") == "j1"
+    expect block.json_at("held_by.0.filed") == filed.json_at("filed")
+    expect filed.body.contains(`"container":"j1","note":"green mold","filed":{"by":"gus"`)
   })
 }
 

@@ -15,10 +15,10 @@ pub fn add_routes(edit router: http.Router<Text>) {
   router.write("POST /reports/:id/clear", clear_report)
 }
 
-pub data ReportView { id: Text, container: Text, note: Text, filed: Stamp, clearance: Clearance? }
-pub ReportView is Json { writes_null = true }
+data ReportView { id: Text, container: Text, note: Text, filed: Stamp, clearance: Clearance? }
+ReportView is Json { writes_null = true }
 
-pub fn view(id: Str, report: Report) -> ReportView {
+fn view(id: Str, report: Report) -> ReportView {
   ReportView {
     id,
     container: report.container,
