@@ -57,6 +57,13 @@ test "a limit is from 0 to 100" {
   })
 }
 
+test "a manager is told why a strain's name won't do" {
+  with_server(() => {
+    refused = set_limit(manager(), "Oyster", 3)
+    expect refused.status() == 400 and refused.contains("lower-case")
+  })
+}
+
 test "a change to the tokens file takes effect without a restart" {
   with_server(() => {
     write_file("tokens", "gus 1 token-of-gus-for-tests\n")

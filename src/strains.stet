@@ -1,4 +1,5 @@
 // The routes for strains and their generation limits.
+import error
 import json { Json }
 import server/http { Request, Response }
 import server/verbs { Verbs }
@@ -27,7 +28,12 @@ fn list(_: Grower, request: Request, wanted: Wanted) -> Page<StrainView> {
 data NewLimit is Json { generation_limit: GenerationLimit }
 
 // The first limit that's set for a name creates the strain.
-fn set_limit(manager: Manager, request: Request, name: Name, new: NewLimit) -> Response {
+fn set_limit(manager: Manager, request: Request, name: Str, new: NewLimit) -> Response {
+  // As a parameter's type, Name would turn a capital letter into a puzzling 404.
+  if Name.of(name) is none {
+    fail error.bad_request("a strain's name must be 1 to 64 lower-case letters, digits, - or _")
+  }
+
   database.write(request, manager, (state, tx) => {
     status: u16 = if state.strains.has(name) { 200 } else { 201 }
     strain = Strain { generation_limit: new.generation_limit, limit_set: stamp(tx) }
