@@ -26,3 +26,13 @@ SPEC.md doesn't settle these. Each says what the service does for now.
 6. Only a lab manager can set a limit or lift a quarantine.
 7. What has been recorded is never lost or rewritten: no container changes its place in the family
    tree, and no report disappears.
+
+## Other rules
+- The service keeps one farm's ledger, and everyone with a token sees all of it.
+- A label is never used again, so a jar that's washed and refilled needs a new one.
+- A container that's already in quarantine can be reported again, and that report is cleared
+  separately.
+- A clearance is final. To hold a container again, file a new report.
+- A manager may clear a report that they filed themselves.
+- A transfer that's both from quarantine and past the limit is refused as `quarantined`.
+- A repeated write gets the first reply as it was, so its `quarantined` may be out of date.

@@ -1,3 +1,84 @@
 # Spawn Lineage Ledger
 
-An HTTP service that tracks mushroom cultures from plate to fruiting block. SPEC.md describes it.
+An HTTP service that tracks mushroom cultures from plate to fruiting block. It limits how many
+generations each strain runs, and quarantines a contaminated container along with all of its
+descendants. SPEC.md is the brief, and NOTES.md has the rules and the open questions.
+
+## Running it
+Each line of the tokens file has a name, a role and a token. Role 0 is a grower, and role 1 is a lab
+manager, who can also do all that a grower can. Changes to the file take effect within seconds, so
+replace it by renaming a new one over it.
+
+    stet build
+    MANAGER=$(openssl rand -hex 16) GROWER=$(openssl rand -hex 16)
+    (umask 077; printf 'mia 1 %s\ngus 0 %s\n' "$MANAGER" "$GROWER" > tokens)
+    tmp/main &
+
+| Setting | Default | |
+|-|-|-|
+| `HOST`, `PORT` | 127.0.0.1, 8080 | Where it listens |
+| `HOSTS` | | The host names that it answers to, once it's deployed |
+| `TOKENS_FILE` | tokens | Who may sign in |
+| `DATA` | data | The folder that it saves in |
+| `DATA_THERE` | | Set it to 1 after the first run, and the service won't start if its data is missing |
+
+This sets a limit, grows a plate into a block, and reports the jar in between. The block's page then
+shows that report under `held_by`, until the manager clears it.
+
+    as() { curl -s -w '\n' -H "Authorization: Bearer $1" "127.0.0.1:8080$2" "${@:3}"; }
+    as $MANAGER /strains/oyster -X PUT --json '{"generation_limit": 3}'
+    as $GROWER /cultures --json '{"label": "p1", "strain": "oyster"}'
+    as $GROWER /transfers --json '{"source": "p1", "label": "j1", "kind": "jar"}'
+    as $GROWER /transfers --json '{"source": "j1", "label": "b1", "kind": "block"}'
+    ID=$(as $GROWER /reports --json '{"container": "j1", "note": "green mold"}' | cut -d '"' -f 4)
+    as $GROWER /containers/b1
+    as $MANAGER /reports/$ID/clear --json '{"reason": "retested clean"}'
+
+## Routes
+| Route | Who | What it does |
+|-|-|-|
+| `PUT /strains/:name` | manager | Sets `generation_limit`, from 0 to 100, and creates the strain if it's new |
+| `GET /strains` | grower | Lists the strains |
+| `POST /cultures` | grower | Starts a culture of `strain` on a plate called `label`, at generation 0 |
+| `POST /transfers` | grower | Seeds `label` from `source`. Its `kind` is `plate`, `jar` or `block` |
+| `GET /containers` | grower | Lists the containers by label |
+| `GET /containers/:label` | grower | Shows one, with its `ancestors` and the reports that it's `held_by` |
+| `GET /containers/:label/descendants` | grower | Lists all that descend from it, each with its `parent` |
+| `POST /reports` | grower | Reports `container` as contaminated, with an optional `note` |
+| `GET /reports` | grower | Lists the open reports, newest first, or the others with `?status=cleared` |
+| `GET /reports/:id` | grower | Shows one, with its `clearance` if it has one |
+| `POST /reports/:id/clear` | manager | Clears one, with an optional `reason`. Without one, send `{}` |
+| `GET /healthz` | anyone | Says that the service is up |
+
+- A label or a strain's name is 1 to 64 lower-case letters, digits, `-` or `_`. A note or a reason
+  takes up to 1,000 bytes, and a container can have up to 100 open reports of its own.
+- A list is `{"items": […], "next": …}`. Pass `next` as `?cursor=` for the following page. A page
+  has 50 items, or up to 200 with `?limit=`.
+- A write that repeats an `Idempotency-Key` header gets the first reply again, so it's safe to retry.
+- A refusal is `{"error": CODE, "message": …}`. A 404 has `unknown_strain`, `unknown_container` or
+  `unknown_report`. A 409 has `label_taken`, `quarantined`, `generation_limit`, `too_many_reports`
+  or `already_cleared`. Bad input gets 400, a bad token 401, and a grower on a manager's route 403.
+
+## What's proved and what's tested
+The proofs take the server library's store and sign-in on trust.
+
+**Proved of every route, and also checked before each change is saved** (src/state.stet):
+- A new container has its parent's strain, is one generation past it, and is within the limit that
+  the strain has at the time.
+- Nothing is drawn from a container that has an open report on it or on an ancestor.
+- Only a manager sets a limit or clears a report.
+- No container is edited or removed. No report is removed, or changed except by being cleared once.
+
+**Proved of the functions that the routes call** (src/lineage.stet and src/quarantine.stet):
+- A transfer is accepted exactly when its source exists, nothing holds the source, the limit allows
+  another generation and the label is free.
+- A container is held by its own open reports and by whatever holds its parent, and by no others. So
+  a report reaches every descendant, and never a parent or a sibling.
+- Filing or clearing a report leaves every other report's holds as they were. A cleared report holds
+  nothing.
+- The list of a container's holds has every report that holds it, and no others.
+
+**Only tested:** that the routes pass on what was sent and reply with what was worked out, the lists
+and their order, tokens and their roles, retries, simultaneous requests, and that what was
+acknowledged survives a crash or a failing disk. The tests compare the whole server with a plain
+model, and test/largest.stet runs the built program at its limits.
