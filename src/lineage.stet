@@ -12,6 +12,11 @@ pub fn start_culture(edit state: State, label: Str, strain: Str, recorded: Stamp
       and result.generation() == 0
   }
 
+  // No report that was filed earlier holds a new culture.
+  claim if succeeds and (old state).has_no_stray_report() {
+    not any id: Text { is_holding(state, id, label) }
+  }
+
   if not state.strains.has(strain) { fail Refusal.unknown_strain }
   if state.containers.has(label) { fail Refusal.label_taken }
 
@@ -35,6 +40,11 @@ pub fn transfer(
       and result.parent() == some(source)
       and result.generation() == parent.generation() + 1
       and result.kind == kind
+  }
+
+  // Nothing starts out in quarantine, whether by its source or by its label.
+  claim if succeeds and (old state).has_no_stray_report() {
+    not any id: Text { is_holding(state, id, label) }
   }
 
   parent = state.containers.get(source) else fail Refusal.unknown_container

@@ -224,6 +224,18 @@ test "a report needs a known container, and its note is optional and limited" {
   })
 }
 
+test "a report that came before its container doesn't hold it" {
+  with_farm(() => {
+    for label in ["p2", "j4"] {
+      expect is_refused(file_report(label), 404, "unknown_container")
+    }
+
+    expect start_culture("p2").status() == 201 and transfer("p2", "j4").status() == 201
+    expect held_by("p2").is_empty() and held_by("j4").is_empty()
+    expect grower().get("/reports").int_at("items.size") == 0
+  })
+}
+
 test "a container has at most 100 open reports of its own" {
   with_farm(() => {
     for _ in 0..100 { _ = report("j1") }

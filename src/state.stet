@@ -85,8 +85,15 @@ pub spec fn State.is_tree(self) -> Bool {
   }
 }
 
-// A new ledger is a tree, and `rules` proves that every change keeps it one.
-pub proof fn starts_as_tree() { claim State {}.is_tree() }
+// Whether every report is about a container that's on record.
+pub spec fn State.has_no_stray_report(self) -> Bool {
+  every id: Text {
+    if @reports.row(id) is some(report) { @containers.row(report.container) is not none }
+  }
+}
+
+// Both are true of a new ledger, and `rules` proves that every change keeps them true.
+pub proof fn starts_well_formed() { claim State {}.is_tree() and State {}.has_no_stray_report() }
 
 pub const database = saved_state.Database<State>.new()
 
@@ -145,8 +152,16 @@ pub State is saved_state.Stored {
     kept_reports = tx.keeps_rule("a report only changes when a manager clears it", only_cleared)
     proved require kept_reports
 
+    // Otherwise the report would hold whichever container took that label later.
+    on_record =
+      reports.all_new_values(before.reports, it => it.container, label => containers.has(label))
+
+    kept_on_record = tx.keeps_rule("a report is about a container that's on record", on_record)
+    proved require kept_on_record
+
     if not tx.skips_proof {
       proved require if before.is_tree() { after.is_tree() }
+      proved require if before.has_no_stray_report() { after.has_no_stray_report() }
     }
   }
 }

@@ -67,6 +67,15 @@ test "nothing is drawn from quarantined material" {
   expect not is_allowed(manager_role, state => put_container(edit state, "new", ["moldy", "held"]))
 }
 
+fn put_report(edit state: State, container: Str) {
+  state.reports.put("new", Report { container, note: "", filed: earlier })
+}
+
+test "a report is about a container that's on record" {
+  expect is_allowed(grower_role, state => put_report(edit state, "j1"))
+  expect not is_allowed(manager_role, state => put_report(edit state, "nothing"))
+}
+
 test "a report is never moved or removed" {
   expect not is_allowed(manager_role, state => state.reports.remove("r1"))
   expect not is_allowed(manager_role, state => {
