@@ -26,6 +26,9 @@ SPEC.md doesn't settle these. Each says what the service does for now.
 6. Only a lab manager can set a limit or lift a quarantine.
 7. What has been recorded is never lost or rewritten: no container changes its place in the family
    tree, and no report disappears.
+8. Each limit, container, report and clearance has the name of whoever entered it, and the time of
+   their request.
+9. A report is about a container that's already on record, so nothing starts out in quarantine.
 
 ## Other rules
 - The service keeps one farm's ledger, and everyone with a token sees all of it.

@@ -1,10 +1,11 @@
 // These tests run the real server on a simulated network, disk and clock.
 import json
 import tasks
+import time
 import server/access_test { Customer }
 import server/request_search
 import server/scenarios {
-  Reply, TestClient, anonymous, as_user, kill, power_loss, start, wait, write_file,
+  Reply, TestClient, anonymous, as_user, checkpoint, kill, power_loss, start, wait, write_file,
 }
 
 with scenarios
@@ -13,6 +14,7 @@ const staff_list = """
   gus 0 token-of-gus-for-tests
   gwen 0 token-of-gwen-for-tests
   mia 1 token-of-mia-for-tests
+  max 2 token-of-max-for-tests
   """
 
 fn with_server(scene: fn()) {
@@ -73,8 +75,8 @@ test "a change to the tokens file takes effect without a restart" {
   })
 }
 
-fn start_culture(label: Str, strain: Str = "oyster") -> Reply {
-  grower().post("/cultures", json.object().put("label", label).put("strain", strain).finish())
+fn start_culture(label: Str, strain: Str = "oyster", by: TestClient = grower()) -> Reply {
+  by.post("/cultures", json.object().put("label", label).put("strain", strain).finish())
 }
 
 fn is_refused(reply: Reply, status: Int, code: Str) -> Bool {
@@ -166,8 +168,8 @@ test "a transfer is held to the limit that its own strain has at the time" {
   })
 }
 
-fn file_report(label: Str, note: Str = "green mold") -> Reply {
-  grower().post("/reports", json.object().put("container", label).put("note", note).finish())
+fn file_report(label: Str, note: Str = "green mold", by: TestClient = grower()) -> Reply {
+  by.post("/reports", json.object().put("container", label).put("note", note).finish())
 }
 
 // Files a report, and returns its id.
@@ -289,6 +291,37 @@ test "a later report also holds what was seeded after a clearance" {
     expect transfer("j1", "new").status() == 201
     again = report("j1")
     expect held_by("new") == [again]
+  })
+}
+
+// Makes a write as `name`, an hour after the last one. Checks that the stamp at `path` in the reply
+// has that name and the time of the request, and returns the stamp.
+fn stamp_of_write(name: Str, path: Str, write: fn(TestClient) -> Reply) -> Text {
+  wait(1h)
+  sent = checkpoint().at
+  reply = write(signed_in(name))
+  expect reply.text_at("{path}.by") == name
+  expect time.parse(reply.text_at("{path}.at")) is some(at) and sent <= at.ms() <= checkpoint().at
+  reply.json_at(path)
+}
+
+test "each entry says who made it and when, whatever is entered later" {
+  with_farm(() => {
+    limit = stamp_of_write("max", "limit_set", by => set_limit(by, "oyster", 4))
+    plate = stamp_of_write("mia", "recorded", by => start_culture("p2", by: by))
+    jar = stamp_of_write("gwen", "recorded", by => transfer("p2", "j4", by: by))
+    filed = stamp_of_write("gus", "filed", by => file_report("j4", by: by))
+    id = copy held_by("j4")[0]
+    cleared = stamp_of_write("max", "clearance.recorded", by => clear(id, by))
+
+    wait(1h)
+    power_loss()
+    start([])
+    expect grower().get("/strains").json_at("items.0.limit_set") == limit
+    expect grower().get("/containers/p2").json_at("recorded") == plate
+    expect grower().get("/containers/j4").json_at("recorded") == jar
+    expect grower().get("/reports/{id}").json_at("filed") == filed
+    expect grower().get("/reports/{id}").json_at("clearance.recorded") == cleared
   })
 }
 

@@ -159,6 +159,27 @@ pub State is saved_state.Stored {
     kept_on_record = tx.keeps_rule("a report is about a container that's on record", on_record)
     proved require kept_on_record
 
+    // This doesn't call `stamp`, so that a slip there would break the rule too.
+    own = Stamp { by: tx.user_id, at: tx.now }
+    strains_stamped = strains.all_changes(before.strains, (_, _, new) => {
+      strain = new else return true
+      strain.limit_set == own
+    })
+
+    clearances_stamped = reports.all_changes(before.reports, (_, _, new) => {
+      report = new else return true
+      clearance = report.clearance else return true
+      clearance.recorded == own
+    })
+
+    stamped = strains_stamped
+      and containers.all_new_values(before.containers, it => it.recorded, it => it == own)
+      and reports.all_new_values(before.reports, it => it.filed, it => it == own)
+      and clearances_stamped
+
+    kept_stamps = tx.keeps_rule("an entry has the caller's name and the change's time", stamped)
+    proved require kept_stamps
+
     if not tx.skips_proof {
       proved require if before.is_tree() { after.is_tree() }
       proved require if before.has_no_stray_report() { after.has_no_stray_report() }
