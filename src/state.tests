@@ -35,45 +35,57 @@ fn put_container(
   state.containers.put(label, Container { strain, kind: :jar, ancestors, recorded })
 }
 
-// Returns whether the rules let someone in this role make this edit to the farm.
-fn is_allowed(role: Int, make_edit: fn(edit State)) -> Bool {
-  before = farm()
+// Returns the name of the first rule that refuses this edit by someone in this role, if any does.
+// The tests name the rule, so that one can't go missing behind another that refuses the same edit.
+fn broken_rule(role: Int, make_edit: fn(edit State), before: State = farm()) -> Text? {
   var after = copy before, tx = saved_state.fake_tx(current.by, current.at, role)
   make_edit(edit after)
   saved_state.run_rules(before, after, edit tx)
-  tx.broken_rule is none
+  tx.broken_rule.map(broken => "{broken.text()}")
 }
 
 test "only a manager sets a limit, and no strain is removed" {
-  expect is_allowed(manager_role, state => set_limit(edit state, 9))
-  expect not is_allowed(grower_role, state => set_limit(edit state, 9))
-  expect not is_allowed(manager_role, state => state.strains.remove("oyster"))
+  rule = "only a manager sets a limit, and no strain is removed"
+  expect broken_rule(manager_role, state => set_limit(edit state, 9)) is none
+  expect broken_rule(grower_role, state => set_limit(edit state, 9)) == rule
+  expect broken_rule(grower_role, state => set_limit(edit state, 9), before: State {}) == rule
+  expect broken_rule(manager_role, state => state.strains.remove("oyster")) == rule
 }
 
 test "a container is never edited or removed" {
-  expect not is_allowed(manager_role, state => put_container(edit state, "j2", ["p1"]))
-  expect not is_allowed(manager_role, state => state.containers.remove("j2"))
+  rule = "a container is never edited or removed"
+  expect broken_rule(manager_role, state => put_container(edit state, "j2", ["p1"])) == rule
+  expect broken_rule(manager_role, state => state.containers.remove("j2")) == rule
+}
+
+// Returns the rule that refuses a new jar with these ancestors, even from a manager.
+fn refuses_jar(ancestors: [Text], strain: Str = "oyster") -> Text? {
+  broken_rule(manager_role, state => put_container(edit state, "new", ancestors, strain))
 }
 
 test "a new container is within its strain's limit" {
-  expect is_allowed(grower_role, state => put_container(edit state, "new", ["p1", "j1"]))
-  expect not is_allowed(grower_role, state => put_container(edit state, "new", ["p1", "j1", "j2"]))
-  expect not is_allowed(grower_role, state => put_container(edit state, "new", [], "unknown"))
+  rule = "a new container is within its strain's limit"
+  expect broken_rule(grower_role, state => put_container(edit state, "new", ["p1", "j1"])) is none
+  expect refuses_jar(["p1", "j1", "j2"]) == rule
+  expect refuses_jar([], "unknown") == rule
 }
 
 test "a container has its parent's strain and ancestors" {
-  expect not is_allowed(grower_role, state => put_container(edit state, "new", ["j1"]))
-  expect not is_allowed(grower_role, state => put_container(edit state, "new", ["nothing"]))
-  expect not is_allowed(grower_role, state => put_container(edit state, "new", ["new"]))
-  expect not is_allowed(manager_role, state => {
+  rule = "a container has its parent's strain and ancestors"
+  expect refuses_jar(["j1"]) == rule
+  expect refuses_jar(["nothing"]) == rule
+  expect refuses_jar(["new"]) == rule
+  expect refuses_jar(["p1", "held"]) == rule
+  expect broken_rule(manager_role, state => {
     state.strains.put("shiitake", Strain { generation_limit: 9, limit_set: current })
     put_container(edit state, "new", ["p1"], "shiitake")
-  })
+  }) == rule
 }
 
 test "nothing is drawn from quarantined material" {
-  expect not is_allowed(manager_role, state => put_container(edit state, "new", ["moldy"]))
-  expect not is_allowed(manager_role, state => put_container(edit state, "new", ["moldy", "held"]))
+  rule = "nothing is drawn from quarantined material"
+  expect refuses_jar(["moldy"]) == rule
+  expect refuses_jar(["moldy", "held"]) == rule
 }
 
 fn put_report(edit state: State, container: Str, filed: Stamp = current) {
@@ -81,15 +93,17 @@ fn put_report(edit state: State, container: Str, filed: Stamp = current) {
 }
 
 test "a report is about a container that's on record" {
-  expect is_allowed(grower_role, state => put_report(edit state, "j1"))
-  expect not is_allowed(manager_role, state => put_report(edit state, "nothing"))
+  rule = "a report is about a container that's on record"
+  expect broken_rule(grower_role, state => put_report(edit state, "j1")) is none
+  expect broken_rule(manager_role, state => put_report(edit state, "nothing")) == rule
 }
 
 test "a report is never moved or removed" {
-  expect not is_allowed(manager_role, state => state.reports.remove("r1"))
-  expect not is_allowed(manager_role, state => {
+  rule = "a report only changes when a manager clears it"
+  expect broken_rule(manager_role, state => state.reports.remove("r1")) == rule
+  expect broken_rule(manager_role, state => {
     _ = state.reports.update("r1", report => { report.container = "held" })
-  })
+  }) == rule
 }
 
 fn clear(edit state: State, id: Str, note: Note = "", recorded: Stamp = current) {
@@ -98,25 +112,23 @@ fn clear(edit state: State, id: Str, note: Note = "", recorded: Stamp = current)
 }
 
 test "only a manager clears a report, and changes nothing else in it" {
-  expect is_allowed(manager_role, state => clear(edit state, "r1"))
-  expect not is_allowed(grower_role, state => clear(edit state, "r1"))
-  expect not is_allowed(manager_role, state => clear(edit state, "r1", "rewritten"))
-  expect not is_allowed(manager_role, state => {
-    put_report(edit state, "j1")
-    _ = state.reports.update("new", report => {
-      report.clearance = Clearance { reason: "never open", recorded: current }
-    })
-  })
+  rule = "a report only changes when a manager clears it"
+  expect broken_rule(manager_role, state => clear(edit state, "r1")) is none
+  expect broken_rule(grower_role, state => clear(edit state, "r1")) == rule
+  expect broken_rule(manager_role, state => clear(edit state, "r1", "rewritten")) == rule
+  expect broken_rule(manager_role, state => clear(edit state, "never-open")) == rule
 }
 
 test "a clearance is never undone or replaced" {
+  rule = "a report only changes when a manager clears it"
   var before = farm()
   clear(edit before, "r1", recorded: earlier)
-  var after = copy before, tx = saved_state.fake_tx(current.by, current.at, manager_role)
   replacement: Clearance? = each(none, Clearance { reason: "rewritten", recorded: current })
-  _ = after.reports.update("r1", report => { report.clearance = replacement })
-  saved_state.run_rules(before, after, edit tx)
-  expect tx.broken_rule is not none
+  broken = broken_rule(manager_role, before: before, make_edit: state => {
+    _ = state.reports.update("r1", report => { report.clearance = replacement })
+  })
+
+  expect broken == rule
 }
 
 test "nothing is saved in someone else's name, or at another time" {
@@ -129,11 +141,16 @@ test "nothing is saved in someone else's name, or at another time" {
     Stamp { ..current, at: current.at + 1ms },
   )
 
-  is_own = stamp == current
-  expect is_allowed(manager_role, state => set_limit(edit state, 9, stamp)) == is_own
-  expect is_allowed(manager_role, state => put_report(edit state, "j1", stamp)) == is_own
-  expect is_allowed(manager_role, state => clear(edit state, "r1", recorded: stamp)) == is_own
-  expect is_allowed(manager_role, state => {
+  rule: Text? = if stamp == current {
+    none
+  } else {
+    "an entry has the caller's name and the change's time"
+  }
+
+  expect broken_rule(manager_role, state => set_limit(edit state, 9, stamp)) == rule
+  expect broken_rule(manager_role, state => put_report(edit state, "j1", stamp)) == rule
+  expect broken_rule(manager_role, state => clear(edit state, "r1", recorded: stamp)) == rule
+  expect broken_rule(manager_role, state => {
     put_container(edit state, "new", ["p1"], recorded: stamp)
-  }) == is_own
+  }) == rule
 }
