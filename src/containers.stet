@@ -6,7 +6,7 @@ import server/verbs { Verbs }
 import ./access { Grower }
 import ./lineage
 import ./paging { Page, Wanted }
-import ./quarantine
+import ./quarantine { is_holding }
 import ./refusal { Refusal }
 import ./state { Container, database, Kind, Name, stamp, Stamp, State }
 
@@ -31,7 +31,22 @@ data ContainerView {
 
 ContainerView is Json { writes_null = true }
 
+// Whether `shown` tells the truth about the container that it names.
+spec fn is_true_view(state: State, shown: ContainerView) -> Bool {
+  state.containers.row(shown.label) is some(container)
+    and shown.strain == container.strain
+    and shown.kind == container.kind
+    and shown.generation == container.ancestors.size
+    and shown.parent == container.ancestors.last()
+    and shown.ancestors == container.ancestors
+    and shown.recorded == container.recorded
+    and shown.quarantined == any id: Text { is_holding(state, id, shown.label) }
+}
+
 fn view(state: State, label: Str, container: Container) -> ContainerView {
+  claim result.label == label
+  claim if state.containers.row(label) == some(container) { is_true_view(state, result) }
+
   ContainerView {
     label,
     strain: container.strain,
@@ -74,16 +89,42 @@ data Hold { id: Text, container: Text, filed: Stamp }
 
 data ContainerDetails is Json { container: format.Flat<ContainerView>, held_by: List<Hold> }
 
-fn show(_: Grower, request: Request, label: Str) -> ContainerDetails {
-  database.read(request, state => {
-    container = state.containers.get(label) else fail Refusal.unknown_container.to_error()
-    held_by = quarantine.holds(state, label).map(id => {
-      report = state.reports.get(id) else panic("a hold is a stored report")
-      Hold { id, container: report.container, filed: report.filed }
-    })
+// Whether `shown` is a container's true page, which has every report that holds it and no others.
+spec fn is_true_page(state: State, label: Text, shown: ContainerDetails) -> Bool {
+  shown.container.value.label == label
+    and is_true_view(state, shown.container.value)
+    and every id: Text {
+      shown.held_by.any(hold => hold.id == id) == is_holding(state, id, label)
+    }
+    and every hold in shown.held_by {
+      state.reports.row(hold.id) is some(report)
+        and hold.container == report.container
+        and hold.filed == report.filed
+    }
+}
 
-    ContainerDetails { container: format.Flat(view(state, label, container)), held_by }
+fn details(state: State, label: Str) -> ContainerDetails {
+  claim succeeds == state.containers.has(label)
+  claim if succeeds { is_true_page(state, label, result) }
+
+  // A grower is never told of a quarantine without its cause, or of a hold on a usable container.
+  claim if succeeds {
+    result.container.value.quarantined == not result.held_by.is_empty()
+  }
+
+  container = state.containers.get(label) else fail Refusal.unknown_container.to_error()
+  held_by = quarantine.holds(state, label).map(id => {
+    report = state.reports.get(id) else panic("a hold is a stored report")
+    Hold { id, container: report.container, filed: report.filed }
   })
+
+  ContainerDetails { container: format.Flat(view(state, label, container)), held_by }
+}
+
+fn show(_: Grower, request: Request, label: Str) -> ContainerDetails {
+  claim if succeeds { details(label: label) returned result }
+
+  database.read(request, state => details(state, label))
 }
 
 fn list(_: Grower, request: Request, wanted: Wanted) -> Page<ContainerView> {
