@@ -127,11 +127,38 @@ fn show(_: Grower, request: Request, label: Str) -> ContainerDetails {
   database.read(request, state => details(state, label))
 }
 
+// Each item on a page is true. A proof doesn't suppose that the calls inside `page` return, so the
+// claims here and in `descendant_page` have to.
+fn container_page(state: State, wanted: Wanted) -> Page<ContainerView> {
+  claim if every label: Text {
+    if state.containers.row(label) is some(row) { view(state, label, row) returns _ }
+  } {
+    every shown in result.items { is_true_view(state, shown) }
+  }
+
+  rows = state.containers.all()
+  paging.reply(rows.page(wanted.cursor, wanted.limit, (label, row) => view(state, label, row)))
+}
+
 fn list(_: Grower, request: Request, wanted: Wanted) -> Page<ContainerView> {
-  database.read(request, state => {
-    rows = state.containers.all()
-    paging.reply(rows.page(wanted.cursor, wanted.limit, (label, row) => view(state, label, row)))
-  })
+  claim if succeeds { container_page(wanted: wanted) returned result }
+
+  database.read(request, state => container_page(state, wanted))
+}
+
+// A proof doesn't know which rows are on which page. `descendants_are_indexed` in state.stet says
+// that the walk has them all, and the tests follow it to its end.
+fn descendant_page(state: State, label: Str, wanted: Wanted) -> Page<ContainerView> {
+  claim succeeds == state.containers.has(label)
+  claim if succeeds and every found: Text {
+    if state.containers.row(found) is some(row) { view(state, found, row) returns _ }
+  } {
+    every shown in result.items { is_true_view(state, shown) and shown.ancestors.has(label) }
+  }
+
+  if not state.containers.has(label) { fail Refusal.unknown_container.to_error() }
+  rows = state.containers.all_with_key(it => it.ancestor, label)
+  paging.reply(rows.page(wanted.cursor, wanted.limit, (found, row) => view(state, found, row)))
 }
 
 fn list_descendants(
@@ -140,9 +167,9 @@ fn list_descendants(
   label: Str,
   wanted: Wanted,
 ) -> Page<ContainerView> {
-  database.read(request, state => {
-    if not state.containers.has(label) { fail Refusal.unknown_container.to_error() }
-    rows = state.containers.all_with_key(it => it.ancestor, label)
-    paging.reply(rows.page(wanted.cursor, wanted.limit, (found, row) => view(state, found, row)))
-  })
+  claim if succeeds {
+    descendant_page(label: label, wanted: wanted) returned result
+  }
+
+  database.read(request, state => descendant_page(state, label, wanted))
 }

@@ -41,6 +41,10 @@ pub data ContainerIndexes { ancestor: store.Index<Text> }
 
 ContainerIndexes is store.Indexes<Text, Container> {
   fn add_keys(edit self, _label: Text, container: Container) {
+    claim every label: Text {
+      @ancestor.has(label) == ((old @ancestor).has(label) or container.ancestors.has(label))
+    }
+
     for label in container.ancestors { @ancestor.add(label) }
   }
 }
@@ -94,6 +98,14 @@ pub spec fn State.has_no_stray_report(self) -> Bool {
 
 // Both are true of a new ledger, and `rules` proves that every change keeps them true.
 pub proof fn starts_well_formed() { claim State {}.is_tree() and State {}.has_no_stray_report() }
+
+// The index that lists a container's descendants has all of them, and nothing else.
+pub proof fn descendants_are_indexed(state: State, ancestor: Text, label: Text) {
+  claim if state.containers.all_with_key(it => it.ancestor, ancestor).keys() returns found {
+    found.has(label)
+      == (state.containers.row(label) is some(container) and container.ancestors.has(ancestor))
+  }
+}
 
 pub const database = saved_state.Database<State>.new()
 
