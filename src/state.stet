@@ -138,6 +138,15 @@ pub State is saved_state.Stored {
       tx.keeps_rule("a container has its parent's strain and ancestors", follows_parent)
     proved require kept_descent
 
+    // A jar or a block with no parent would have shed its generations and its quarantines.
+    starts_on_plate = containers.all_changes(before.containers, (_, _, new) => {
+      container = new else return true
+      container.kind is :plate or not container.ancestors.is_empty()
+    })
+
+    kept_plates = tx.keeps_rule("only a plate has no parent", starts_on_plate)
+    proved require kept_plates
+
     within_limit = containers.all_changes(before.containers, (_, _, new) => {
       container = new else return true
       strain = strains.get(container.strain) else return false

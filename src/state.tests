@@ -32,7 +32,8 @@ fn put_container(
   strain: Str = "oyster",
   recorded: Stamp = current,
 ) {
-  state.containers.put(label, Container { strain, kind: :jar, ancestors, recorded })
+  kind: Kind = if ancestors.is_empty() { :plate } else { :jar }
+  state.containers.put(label, Container { strain, kind, ancestors, recorded })
 }
 
 // Returns the name of the first rule that refuses this edit by someone in this role, if any does.
@@ -58,34 +59,41 @@ test "a container is never edited or removed" {
   expect broken_rule(manager_role, state => state.containers.remove("j2")) == rule
 }
 
-// Returns the rule that refuses a new jar with these ancestors, even from a manager.
-fn refuses_jar(ancestors: [Text], strain: Str = "oyster") -> Text? {
+// Returns the rule that refuses a new container with these ancestors, even from a manager.
+fn refuses_new(ancestors: [Text], strain: Str = "oyster") -> Text? {
   broken_rule(manager_role, state => put_container(edit state, "new", ancestors, strain))
 }
 
 test "a new container is within its strain's limit" {
   rule = "a new container is within its strain's limit"
   expect broken_rule(grower_role, state => put_container(edit state, "new", ["p1", "j1"])) is none
-  expect refuses_jar(["p1", "j1", "j2"]) == rule
-  expect refuses_jar([], "unknown") == rule
+  expect refuses_new(["p1", "j1", "j2"]) == rule
+  expect refuses_new([], "unknown") == rule
 }
 
 test "a container has its parent's strain and ancestors" {
   rule = "a container has its parent's strain and ancestors"
-  expect refuses_jar(["j1"]) == rule
-  expect refuses_jar(["nothing"]) == rule
-  expect refuses_jar(["new"]) == rule
-  expect refuses_jar(["p1", "held"]) == rule
+  expect refuses_new(["j1"]) == rule
+  expect refuses_new(["nothing"]) == rule
+  expect refuses_new(["new"]) == rule
+  expect refuses_new(["p1", "held"]) == rule
   expect broken_rule(manager_role, state => {
     state.strains.put("shiitake", Strain { generation_limit: 9, limit_set: current })
     put_container(edit state, "new", ["p1"], "shiitake")
   }) == rule
 }
 
+test "only a plate has no parent" {
+  kind = each(Kind.all)
+  rule: Text? = if kind is :plate { none } else { "only a plate has no parent" }
+  orphan = Container { strain: "oyster", kind, ancestors: [], recorded: current }
+  expect broken_rule(grower_role, state => state.containers.put("new", orphan)) == rule
+}
+
 test "nothing is drawn from quarantined material" {
   rule = "nothing is drawn from quarantined material"
-  expect refuses_jar(["moldy"]) == rule
-  expect refuses_jar(["moldy", "held"]) == rule
+  expect refuses_new(["moldy"]) == rule
+  expect refuses_new(["moldy", "held"]) == rule
 }
 
 fn put_report(edit state: State, container: Str, filed: Stamp = current) {
