@@ -9,7 +9,7 @@ pub fn start_culture(edit state: State, label: Str, strain: Str, recorded: Stamp
   claim if succeeds {
     state.containers.row(label) == some(result)
       and result.strain == strain
-      and result.generation() == 0
+      and result.ancestors.is_empty()
   }
 
   // No report that was filed earlier holds a new culture.
@@ -37,8 +37,7 @@ pub fn transfer(
   claim if succeeds {
     old state.containers.row(source) is some(parent)
       and state.containers.row(label) == some(result)
-      and result.parent() == some(source)
-      and result.generation() == parent.generation() + 1
+      and result.ancestors == parent.ancestors + [source]
       and result.kind == kind
   }
 

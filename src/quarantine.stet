@@ -60,7 +60,8 @@ pub fn file_report(edit state: State, id: Str, report: Report) {
   proved require report.is_open()
   claim succeeds
     == (old state.containers.has(report.container)
-      and open_count(old state, report.container) < 100)
+      and (old state).reports.rows_with(it => it.open_on, report.container).size() < 100)
+  claim if succeeds { state.reports.row(id) == some(report) }
   claim if succeeds {
     every label: Text {
       is_holding(state, id, label)
@@ -84,6 +85,9 @@ pub fn file_report(edit state: State, id: Str, report: Report) {
 pub fn clear_report(edit state: State, id: Str, clearance: Clearance) -> Report {
   claim succeeds == (old state.reports.row(id) is some(report) and report.clearance is none)
   claim every label: Text { not is_holding(state, id, label) }
+  claim if succeeds {
+    state.reports.row(id) == some(result) and result.clearance == some(clearance)
+  }
 
   // No container is freed while another report covers it.
   claim every other: Text, label: Text {
