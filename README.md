@@ -53,7 +53,8 @@ shows that report under `held_by`, until the manager clears it.
 - A label or a strain's name is 1 to 64 lower-case letters, digits, `-` or `_`. A note or a reason
   takes up to 1,000 bytes, and a container can have up to 100 open reports of its own.
 - A list is `{"items": […], "next": …}`. Pass `next` as `?cursor=` for the following page. A page
-  has 50 items, or up to 200 with `?limit=`.
+  has 50 items, or up to 200 with `?limit=`. One with very large items may end early, so a list is
+  only over when `next` is null.
 - A write that repeats an `Idempotency-Key` header gets the first reply again, so it's safe to retry.
 - A refusal is `{"error": CODE, "message": …}`. A 404 has `unknown_strain`, `unknown_container` or
   `unknown_report`. A 409 has `label_taken`, `quarantined`, `generation_limit`, `too_many_reports`

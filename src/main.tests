@@ -369,6 +369,104 @@ test "open and cleared reports are listed apart, newest first" {
   })
 }
 
+// Returns the pages of a list from `cursor` on, by following `next`. `path` has a query string.
+fn pages(path: Str, cursor: Str = "") -> List<Reply> {
+  var found: List<Reply> = [grower().get("{path}&cursor={cursor}")]
+  while found.last() is some(page) and page.json_at("next") != "null" {
+    expect found.size < 100  // A cursor that didn't move on would go round forever.
+    found.push(grower().get("{path}&cursor={page.text_at("next")}"))
+  }
+
+  found
+}
+
+// One field of every item in a list.
+fn whole_column(path: Str, field: Str, cursor: Str = "") -> List<Text> {
+  pages(path, cursor).flat_map(page => column(page, field))
+}
+
+// Checks a list of 205 items with the usual page size, the largest, and one that divides it evenly.
+fn expect_paged(path: Str, field: Str, expected: [Text]) {
+  cases: List<(Text, List<Int>)> = [
+    ("", [50, 50, 50, 50, 5]),
+    ("&limit=200", [200, 5]),
+    ("&limit=41", [41, 41, 41, 41, 41]),
+  ]
+
+  for (limit, sizes) in cases {
+    found = pages("{path}{limit}")
+    expect found.map(page => page.int_at("items.size")) == sizes
+    expect found.flat_map(page => column(page, field)) == expected
+  }
+
+  for limit in [0, 201] { expect grower().get("{path}&limit={limit}").status() == 400 }
+}
+
+fn numbered(prefix: Str, count: Size) -> List<Text> {
+  List.filled_by(count, i => "{prefix}{i.zero_pad(3)}")
+}
+
+test "following next reaches every descendant once, and each is shown in quarantine" {
+  with_farm(() => {
+    // The blocks of two branches alternate in the order of their labels.
+    blocks = numbered("c", 203)
+    for label in blocks {
+      expect transfer("j3", label, "block").status() == 201
+      expect transfer("j2", "{label}-clean", "block").status() == 201
+    }
+
+    _ = report("j1")
+    expect_paged("/containers/j1/descendants?", "label", (blocks + ["b1", "j3"]).sorted())
+    expect_paged("/containers/j1/descendants?", "quarantined", List.filled(205, "true"))
+  })
+}
+
+test "following next reaches every strain and every container once" {
+  with_server(() => {
+    names = numbered("n", 205)
+    for name in names.reversed() {
+      expect set_limit(manager(), name, 3).status() == 201
+      expect start_culture(name, name).status() == 201
+    }
+
+    expect_paged("/strains?", "name", names)
+    expect_paged("/containers?", "label", names)
+  })
+}
+
+test "following next reaches every open report and every cleared one, newest first" {
+  with_farm(() => {
+    var open = List<Text>(), cleared = List<Text>()
+    for i in 0..205 {
+      open.push(report(["p1", "j1", "b2"][i % 3]))
+      cleared.push(report("j2"))
+      expect clear(cleared[i]).status() == 200
+    }
+
+    expect_paged("/reports?", "id", open.reversed())
+    expect_paged("/reports?status=cleared", "id", cleared.reversed())
+  })
+}
+
+test "a list skips and repeats nothing when the farm changes, or restarts, between its pages" {
+  with_farm(() => {
+    (oldest, middle, newest) = (report("b1"), report("b2"), report("b1"))
+    family = grower().get("/containers/p1/descendants?limit=2")
+    open = grower().get("/reports?limit=1")
+    expect column(family, "label") == ["b1", "b2"] and column(open, "id") == [newest]
+
+    // Each list gains a row before its cursor, and the reports lose the row that theirs is on.
+    expect transfer("j2", "a1").status() == 201 and transfer("j2", "z1").status() == 201
+    expect file_report("a1").status() == 201 and clear(newest).status() == 200
+    kill()
+    start([])
+
+    expect whole_column("/containers/p1/descendants?limit=2", "label", family.text_at("next"))
+      == ["j1", "j2", "j3", "z1"]
+    expect whole_column("/reports?limit=1", "id", open.text_at("next")) == [middle, oldest]
+  })
+}
+
 // A plain model, written from SPEC.md. It keeps only each container's parent, and calls nothing of
 // the server's.
 data ModelReport { id: Text, container: Text, is_cleared: Bool = false }

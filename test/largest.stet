@@ -1,6 +1,6 @@
 // Runs the built server on the most that its limits allow: a line of 100 generations, with 100 open
 // reports on every container, and the longest labels and notes. Then it kills the server, and
-// checks that the last jar is still held by all 10,100 reports.
+// checks that the last jar is still held by all 10,100 reports, and that the lists miss nothing.
 import exec
 import io
 import json { Json }
@@ -10,12 +10,13 @@ import web
 
 const generations = 100
 const reports_on_each = 100
+const blocks = 300
 const token: Str = "token-of-mia-for-tests"
 
 data Filed is Json { id: Text }
-data Container is Json { generation: Int, quarantined: Bool, held_by: List<Filed> = [] }
-data Containers is Json { items: List<Container> }
-data Reports is Json { items: List<Filed> }
+data Container is Json { label: Text, quarantined: Bool, held_by: List<Filed> = [] }
+data Page<Item: Owned> { items: List<Item>, next: Text? }
+Page<Item: Json> is Json
 
 // Starts the server, and waits until it says that it's ready.
 fn start() -> exec.Child {
@@ -41,6 +42,25 @@ fn grow_line(api: web.Client) {
   }
 }
 
+// Returns the blocks' labels. Each has the most ancestors, so they make the largest pages.
+fn seed_blocks(api: web.Client) -> List<Text> {
+  tasks.map_index(blocks, i => {
+    block = label(1000 + i)
+    transfer = json.object().put("source", label(generations - 1)).put("label", block)
+    api.post_json<Container>("/transfers", transfer.put("kind", "block").finish()).label
+  })
+}
+
+// Returns a list's items, by following `next` through pages of the largest size.
+fn whole_list<Item: Json + Owned>(api: web.Client, first_page: Url) -> List<Item> {
+  var items = List<Item>(), cursor = ""
+  loop {
+    page = api.get_json<Page<Item>>("{first_page}&cursor={cursor}")
+    items.append(page.items)
+    cursor = page.next else return items
+  }
+}
+
 // Returns the reports' ids. JSON takes six bytes for each byte of this note.
 fn report_everything(api: web.Client) -> List<Text> {
   note = "\u{1}".repeat(1000)
@@ -59,6 +79,7 @@ fn main() {
   io.save("tokens", "mia 1 {token}\n")
   var server = start()
   grow_line(api)
+  descendants = List.filled_by(generations, i => label(i + 1)) + seed_blocks(api)
   ids = report_everything(api)
 
   _ = exec.stop(server, :kill, 0s)
@@ -66,8 +87,11 @@ fn main() {
   last = api.get_json<Container>("/containers/{label(generations)}")
   if last.held_by.map(hold => copy hold.id).sorted() != ids.sorted() { panic("a hold is missing") }
 
-  line = api.get_json<Containers>("/containers/{label(0)}/descendants?limit=200").items
-  if line.count(it => it.quarantined) != generations { panic("a descendant isn't quarantined") }
-  if api.get_json<Reports>("/reports?limit=200").items.is_empty() { panic("no report is listed") }
+  family = whole_list<Container>(api, "/containers/{label(0)}/descendants?limit=200")
+  if family.map(it => copy it.label) != descendants { panic("a descendant isn't listed once") }
+  if not family.all(it => it.quarantined) { panic("a descendant isn't quarantined") }
+
+  listed = whole_list<Filed>(api, "/reports?limit=200").map(it => copy it.id)
+  if listed.sorted() != ids.sorted() { panic("a report isn't listed once") }
   if exec.stop(server, :term, 10s) is not :exited(0) { panic("the server didn't stop cleanly") }
 }
