@@ -469,71 +469,226 @@ test "a list skips and repeats nothing when the farm changes, or restarts, betwe
 
 // A plain model, written from SPEC.md. It keeps only each container's parent, and calls nothing of
 // the server's.
-data ModelReport { id: Text, container: Text, is_cleared: Bool = false }
-data Model { limit: Int, parents: Map<Text, Text>, reports: List<ModelReport> = [] }
+data ModelStrain { limit: Int, by: Text }
+type Origin = culture(strain: Text) | seeded(parent: Text)
+data ModelContainer { origin: Origin, kind: Text, by: Text }
+data ModelReport { id: Text, container: Text, note: Text, by: Text, cleared_by: Text? = none }
 
-fn Model.generation(self, label: Str) -> Int {
-  if @parents.get(label) is some(parent) { @generation(parent) + 1 } else { 0 }
+data Model {
+  strains: Map<Text, ModelStrain> = Map(),
+  containers: Map<Text, ModelContainer> = Map(),
+  reports: List<ModelReport> = [],
 }
 
-fn Model.held_by(self, label: Str) -> List<Text> {
-  own = @reports.filter(it => it.container == label and not it.is_cleared).map(it => copy it.id)
-  if @parents.get(label) is some(parent) { @held_by(parent) + own } else { own }
+fn Model.container(self, label: Str) -> ModelContainer {
+  @containers.get(label) else panic("the model has no {label}")
 }
 
-// A step's number picks among the containers or the reports that there are by then.
-type Pick = Int where 0 <= it < 12
+fn Model.strain(self, label: Str) -> Text {
+  match @container(label).origin {
+    :culture(strain) => strain
+    :seeded(parent) => @strain(parent)
+  }
+}
+
+fn Model.ancestors(self, label: Str) -> List<Text> {
+  if @container(label).origin is :seeded(parent) { @ancestors(parent) + [parent] } else { [] }
+}
+
+fn Model.descendants(self, label: Str) -> List<Text> {
+  children = @containers.keys().filter(it => @container(it).origin == :seeded(label))
+  children.flat_map(child => @descendants(child) + [child]).sorted()
+}
+
+fn Model.held_by(self, label: Str) -> List<ModelReport> {
+  own = @reports.filter(it => it.container == label and it.cleared_by is none)
+  if @container(label).origin is :seeded(parent) { @held_by(parent) + own } else { own }
+}
+
+// Each of the next four makes one request, checks its reply, and follows it in the model.
+
+fn Model.set_limit(edit self, by: Str, strain: Str, limit: Int) {
+  status = set_limit(signed_in(by), strain, limit).status()
+  if not is_manager(by) {
+    expect status == 403
+    return
+  }
+
+  expect status == if @strains.has(strain) { 200 } else { 201 }
+  @strains[strain] = ModelStrain { limit, by }
+}
+
+fn Model.add(edit self, label: Str, container: ModelContainer) {
+  client = signed_in(container.by)
+  reply = match container.origin {
+    :culture(strain) => start_culture(label, strain, client)
+    :seeded(parent) => transfer(parent, label, container.kind, client)
+  }
+
+  if @refusal(label, container.origin) is some((status, code)) {
+    expect is_refused(reply, status, code)
+    return
+  }
+
+  @containers[label] = container
+  expect reply.status() == 201
+  @expect_shown(reply, "", label)
+}
+
+fn Model.report(edit self, by: Str, container: Str) {
+  note = "note {@reports.size}"
+  id = file_report(container, note, signed_in(by)).text_at("id")
+  @reports.push(ModelReport { id, container, note, by })
+}
+
+fn Model.clear(edit self, by: Str, index: Int) {
+  edit picked = @reports[index]
+  reply = clear(picked.id, signed_in(by))
+  if not is_manager(by) {
+    expect reply.status() == 403
+  } else if picked.cleared_by is not none {
+    expect is_refused(reply, 409, "already_cleared")
+  } else {
+    expect reply.status() == 200
+    picked.cleared_by = by
+  }
+}
+
+fn is_manager(name: Str) -> Bool { name == "mia" or name == "max" }
+
+// Returns the status and the code that a new container is refused with, if it is.
+fn Model.refusal(self, label: Str, origin: Origin) -> (Int, Text)? {
+  if origin is :culture(strain) and not @strains.has(strain) { return (404, "unknown_strain") }
+  if @containers.has(label) { return (409, "label_taken") }
+  :seeded(parent) = origin else return none
+  if not @held_by(parent).is_empty() { return (409, "quarantined") }
+
+  strain = @strains.get(@strain(parent)) else panic("a container's strain has a limit")
+  if @ancestors(parent).size + 1 > strain.limit { (409, "generation_limit") } else { none }
+}
+
+// Checks the container whose fields begin with `at` in a reply.
+fn Model.expect_shown(self, reply: Reply, at: Str, label: Str) {
+  (container, ancestors) = (@container(label), @ancestors(label))
+  expect reply.text_at("{at}label") == label and reply.text_at("{at}strain") == @strain(label)
+  expect reply.text_at("{at}kind") == container.kind
+  expect reply.text_at("{at}recorded.by") == container.by
+  expect reply.int_at("{at}generation") == ancestors.size
+  expect reply.json_at("{at}ancestors") == json.encode(ancestors)
+  expect reply.json_at("{at}parent") == (ancestors.last().map(it => json.quote(it)) else "null")
+  expect reply.json_at("{at}quarantined") == "{not @held_by(label).is_empty()}"
+}
+
+// Checks that a list has as many items as `expected`, and checks each against its own. The pages
+// are short, so that most lists take several.
+fn expect_list<T>(path: Str, expected: [T], expect_item: fn(Reply, Str, T)) {
+  found = pages("{path}&limit=4")
+  expect found.sum(page => page.int_at("items.size")) == expected.size
+  for i, item in expected { expect_item(found[i / 4], "items.{i % 4}.", item) }
+}
+
+fn Model.expect_holds(self) {
+  for label in @containers.keys() {
+    (page, holds) = (grower().get("/containers/{label}"), @held_by(label))
+    @expect_shown(page, "", label)
+    expect page.int_at("held_by.size") == holds.size
+    for i, hold in holds {
+      expect page.text_at("held_by.{i}.id") == hold.id
+      expect page.text_at("held_by.{i}.container") == hold.container
+      expect page.text_at("held_by.{i}.filed.by") == hold.by
+    }
+  }
+}
+
+fn Model.expect_lists(self) {
+  expect_list("/strains?", @strains.entry_list().sorted_by(it => it.key[..]), (page, at, it) => {
+    expect page.text_at("{at}name") == it.key and page.text_at("{at}limit_set.by") == it.value.by
+    expect page.int_at("{at}generation_limit") == it.value.limit
+  })
+
+  labels = @containers.keys().sorted()
+  expect_list("/containers?", labels, (page, at, label) => @expect_shown(page, at, label))
+  for label in labels {
+    path = "/containers/{label}/descendants?"
+    expect_list(path, @descendants(label), (page, at, found) => @expect_shown(page, at, found))
+  }
+
+  newest_first = @reports.reversed()
+  expect_list("/reports?", newest_first.filter(it => it.cleared_by is none), expect_report)
+  cleared = newest_first.filter(it => it.cleared_by is not none)
+  expect_list("/reports?status=cleared", cleared, expect_report)
+}
+
+fn expect_report(page: Reply, at: Str, report: ModelReport) {
+  expect page.text_at("{at}id") == report.id and page.text_at("{at}container") == report.container
+  expect page.text_at("{at}note") == report.note and page.text_at("{at}filed.by") == report.by
+  if report.cleared_by is some(name) {
+    expect page.text_at("{at}clearance.recorded.by") == name
+  } else {
+    expect page.json_at("{at}clearance") == "null"
+  }
+}
+
+// A Pick chooses among the containers or the reports that there are by then. A new label is "j" and
+// a LabelNumber, so it may be taken already, or begin with another label, as j10 does with j1.
+type Pick = Int where 0 <= it < 24
+type LabelNumber = Int where 0 <= it < 40
 type SmallLimit = Int where 0 <= it <= 5
-type Step = transfer(Pick) | report(Pick) | clear(Pick) | set_limit(SmallLimit) | power_loss
-type Steps = List<Step> where it.size <= 16
+type Person = mia | max | gus | gwen
+type StrainName = oyster | shiitake | enoki
+type KindName = plate | jar | block
 
+type Step =
+  | culture(LabelNumber, StrainName)
+  | transfer(Pick, LabelNumber, KindName)
+  | report(Pick)
+  | clear(Pick)
+  | set_limit(StrainName, SmallLimit)
+  | power_loss
+
+type Steps = List<(Person, Step)> where it.size <= 16
+
+fn Model.take_step(edit self, by: Str, step: Step) {
+  labels = @containers.keys()
+  match step {
+    :culture(number, strain) =>
+      @add("j{number}", ModelContainer { origin: :culture(strain.name), kind: "plate", by })
+    :transfer(pick, number, kind) => {
+      origin = Origin.seeded(labels[pick % labels.size])
+      @add("j{number}", ModelContainer { origin, kind: kind.name, by })
+    }
+    :report(pick) => @report(by, labels[pick % labels.size])
+    :clear(pick) => if not @reports.is_empty() { @clear(by, pick % @reports.size) }
+    :set_limit(strain, limit) => @set_limit(by, strain.name, limit)
+    :power_loss => {
+      power_loss()
+      start([])
+    }
+  }
+}
+
+// It starts from the tree of `with_farm`, a second oyster culture, and a shiitake one with a lower
+// limit. Nobody has set a limit for enoki.
 test "the server agrees with a plain model of the farm" (steps: Steps) {
-  set_time_limit(120s)
-  with_farm(() => {
-    var labels: List<Text> = ["p1", "j1", "j2", "j3", "b1", "b2"]
-    var model = Model {
-      limit: 3,
-      parents: Map.of_pairs([("j1", "p1"), ("j2", "p1"), ("j3", "j1"), ("b1", "j3"), ("b2", "j2")]),
+  set_time_limit(5m)
+  with_server(() => {
+    var model = Model {}
+    model.set_limit("mia", "oyster", 3)
+    model.set_limit("mia", "shiitake", 2)
+    for (label, strain) in [("p1", "oyster"), ("p2", "oyster"), ("s1", "shiitake")] {
+      model.add(label, ModelContainer { origin: :culture(strain), kind: "plate", by: "gus" })
     }
 
-    for number, step in steps {
-      match step {
-        :transfer(pick) => {
-          (source, label) = (copy labels[pick % labels.size], "new{number}")
-          reply = transfer(source, label)
-          if not model.held_by(source).is_empty() {
-            expect is_refused(reply, 409, "quarantined")
-          } else if model.generation(source) + 1 > model.limit {
-            expect is_refused(reply, 409, "generation_limit")
-          } else {
-            expect reply.int_at("generation") == model.generation(source) + 1
-            model.parents[label] = source
-            labels.push(label)
-          }
-        }
-        :report(pick) => {
-          container = labels[pick % labels.size]
-          model.reports.push(ModelReport { id: report(container), container })
-        }
-        :clear(pick) => if not model.reports.is_empty() {
-          edit picked = model.reports[pick % model.reports.size]
-          expect clear(picked.id).status() == if picked.is_cleared { 409 } else { 200 }
-          picked.is_cleared = true
-        }
-        :set_limit(limit) => {
-          expect set_limit(manager(), "oyster", limit).status() == 200
-          model.limit = limit
-        }
-        :power_loss => {
-          power_loss()
-          start([])
-        }
-      }
-
-      for label in labels { expect held_by(label) == model.held_by(label) }
+    seeded = [("p1", "j1"), ("p1", "j2"), ("j1", "j3"), ("j3", "b1"), ("j2", "b2"), ("s1", "s2")]
+    for (parent, label) in seeded {
+      model.add(label, ModelContainer { origin: :seeded(parent), kind: "jar", by: "gus" })
     }
 
-    expect column(grower().get("/containers"), "label") == labels.sorted()
+    for (person, step) in steps {
+      model.take_step(person.name, step)
+      model.expect_holds()
+      model.expect_lists()
+    }
   })
 }
 
