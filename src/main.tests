@@ -730,8 +730,12 @@ test "when two growers race for a label, it goes to one of them" {
   })
 }
 
+fn with_key(client: TestClient, key: Int) -> TestClient {
+  client.with_header("idempotency-key", "key-{key}")
+}
+
 fn file_report_once(key: Int) -> Reply {
-  grower().with_header("idempotency-key", "key-{key}").post("/reports", `{"container":"j1"}`)
+  with_key(grower(), key).post("/reports", `{"container":"j1"}`)
 }
 
 // Each run has another fault: a crash, a power loss, a full disk or a failed sync.
@@ -744,6 +748,94 @@ test "whatever fails, an acknowledged report holds, and a retry doesn't file it 
 
     ids = tasks.map_index(2, key => file_report_once(key).text_at("id"))
     expect held_by("b1").sorted() == ids.sorted()
+  })
+}
+
+// Makes two writes at once under faults, each with its own key. One that was acknowledged with
+// `status` has to be saved. Then each is retried, which has to succeed, with the first reply if
+// there was one, and has to outlast a power loss. `is_saved` also checks that a write isn't half
+// done.
+fn expect_safe_writes(status: Int, write: concurrent fn(Int) -> Reply, is_saved: fn(Int) -> Bool) {
+  replies = simulate(() => tasks.map_index(2, key => write(key)))
+  for key, reply in replies {
+    is_acknowledged = reply.end is :status(sent) and sent == status
+    expect is_saved(key) or not is_acknowledged
+
+    retry = write(key)
+    expect retry.status() == status
+    if is_acknowledged { expect retry.body == reply.body }
+  }
+
+  power_loss()
+  start([])
+  expect is_saved(0) and is_saved(1)
+}
+
+test "whatever fails, a transfer is saved whole or not at all, and a retry completes it" {
+  with_farm(() => {
+    expect_safe_writes(
+      201,
+      key => transfer("j3", "new{key}", by: with_key(grower(), key)),
+      key => {
+        shown = grower().get("/containers/new{key}")
+        is_listed = column(grower().get("/containers/j1/descendants"), "label").has("new{key}")
+        expect shown.status() == if is_listed { 200 } else { 404 }
+        is_listed and shown.json_at("ancestors") == `["p1","j1","j3"]`
+      },
+    )
+
+    id = report("j1")
+    expect held_by("new0") == [id] and held_by("new1") == [id]
+    expect column(grower().get("/containers/j3/descendants"), "label") == ["b1", "new0", "new1"]
+  })
+}
+
+test "whatever fails, an acknowledged culture is kept, and a retry isn't told its label is taken" {
+  with_farm(() => {
+    expect_safe_writes(
+      201,
+      key => start_culture("new{key}", by: with_key(grower(), key)),
+      key => grower().get("/containers/new{key}").status() == 200,
+    )
+  })
+}
+
+test "whatever fails, a clearance is saved whole or not at all, and frees no other report's hold" {
+  with_farm(() => {
+    (ids, other) = ([report("p1"), report("j1")], report("j3"))
+    expect_safe_writes(
+      200,
+      key => clear(ids[key], with_key(manager(), key)),
+      key => {
+        is_cleared = grower().get("/reports/{ids[key]}").json_at("clearance") != "null"
+        expect held_by("b1").has(ids[key]) == not is_cleared
+        expect column(grower().get("/reports"), "id").has(ids[key]) == not is_cleared
+        expect held_by("b1").has(other)
+        is_cleared
+      },
+    )
+
+    expect held_by("b1") == [other] and is_refused(transfer("j3", "new"), 409, "quarantined")
+    expect transfer("j1", "new").status() == 201
+  })
+}
+
+test "whatever fails, an acknowledged limit is kept, and transfers are held to it" {
+  with_farm(() => {
+    expect set_limit(manager(), "shiitake", 3).status() == 201
+    (strains, limits) = (["oyster", "shiitake"], [1, 5])
+    expect_safe_writes(
+      200,
+      key => set_limit(with_key(manager(), key), strains[key], limits[key]),
+      key => {
+        limit = grower().get("/strains").int_at("items.{key}.generation_limit")
+        expect limit == 3 or limit == limits[key]
+        limit == limits[key]
+      },
+    )
+
+    expect is_refused(transfer("j1", "new"), 409, "generation_limit")
+    expect transfer("p1", "new").status() == 201
   })
 }
 
