@@ -39,3 +39,4 @@ SPEC.md doesn't settle these. Each says what the service does for now.
 - A manager may clear a report that they filed themselves.
 - A transfer that's both from quarantine and past the limit is refused as `quarantined`.
 - A repeated write gets the first reply as it was, so its `quarantined` may be out of date.
+- A write that was refused is judged afresh when it's retried, even under the same key.

@@ -55,7 +55,8 @@ shows that report under `held_by`, until the manager clears it.
 - A list is `{"items": […], "next": …}`. Pass `next` as `?cursor=` for the following page. A page
   has 50 items, or up to 200 with `?limit=`. One with very large items may end early, so a list is
   only over when `next` is null.
-- A write that repeats an `Idempotency-Key` header gets the first reply again, so it's safe to retry.
+- A write that repeats one of its caller's `Idempotency-Key` headers within a day gets the first
+  reply again, so it's safe to retry. A different request under that key gets 409 `key_reused`.
 - A refusal is `{"error": CODE, "message": …}`. A 404 has `unknown_strain`, `unknown_container` or
   `unknown_report`. A 409 has `label_taken`, `quarantined`, `generation_limit`, `too_many_reports`
   or `already_cleared`. Bad input gets 400, a bad token 401, and a grower on a manager's route 403.

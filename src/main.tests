@@ -294,6 +294,10 @@ test "a later report also holds what was seeded after a clearance" {
   })
 }
 
+fn time_at(reply: Reply, path: Str) -> Moment {
+  time.parse(reply.text_at(path)) else panic("{path} isn't a time")
+}
+
 // Makes a write as `name`, an hour after the last one. Checks that the stamp at `path` in the reply
 // has that name and the time of the request, and returns the stamp.
 fn stamp_of_write(name: Str, path: Str, write: fn(TestClient) -> Reply) -> Text {
@@ -301,7 +305,7 @@ fn stamp_of_write(name: Str, path: Str, write: fn(TestClient) -> Reply) -> Text 
   sent = checkpoint().at
   reply = write(signed_in(name))
   expect reply.text_at("{path}.by") == name
-  expect time.parse(reply.text_at("{path}.at")) is some(at) and sent <= at.ms() <= checkpoint().at
+  expect sent <= time_at(reply, "{path}.at").ms() <= checkpoint().at
   reply.json_at(path)
 }
 
@@ -730,6 +734,36 @@ test "when two growers race for a label, it goes to one of them" {
   })
 }
 
+test "a transfer that races a lower limit is either refused or recorded before it" {
+  with_farm(() => {
+    replies = simulate(only: [], () => tasks.map_index(2, i => {
+      if i == 0 { set_limit(manager(), "oyster", 2) } else { transfer("j3", "new") }
+    }))
+
+    expect replies[0].status() == 200
+    if replies[1].status() == 201 {
+      expect time_at(replies[1], "recorded.at") <= time_at(replies[0], "limit_set.at")
+    } else {
+      expect is_refused(replies[1], 409, "generation_limit")
+      expect grower().get("/containers/new").status() == 404
+    }
+  })
+}
+
+test "a container's page that's read during a report and a clearance shows one moment" {
+  with_farm(() => {
+    first = report("j1")
+    replies = simulate(only: [], () => tasks.map_index(3, i => match i {
+      0 => clear(first)
+      1 => file_report("p1")
+      else => grower().get("/containers/b1")
+    }))
+
+    expect replies[0].status() == 200 and held_by("b1") == [replies[1].text_at("id")]
+    expect replies[2].json_at("quarantined") == "{replies[2].int_at("held_by.size") > 0}"
+  })
+}
+
 fn with_key(client: TestClient, key: Int) -> TestClient {
   client.with_header("idempotency-key", "key-{key}")
 }
@@ -836,6 +870,49 @@ test "whatever fails, an acknowledged limit is kept, and transfers are held to i
 
     expect is_refused(transfer("j1", "new"), 409, "generation_limit")
     expect transfer("p1", "new").status() == 201
+  })
+}
+
+test "a late retry gets the first reply, and undoes nothing that came after it" {
+  with_farm(() => {
+    seeded = transfer("j3", "new", by: with_key(grower(), 0))
+    first = report("j1")
+    cleared = clear(first, with_key(manager(), 1))
+    raised = set_limit(with_key(manager(), 2), "oyster", 9)
+    expect [seeded.status(), cleared.status(), raised.status()] == [201, 200, 200]
+
+    second = report("j1")
+    expect set_limit(signed_in("max"), "oyster", 2).status() == 200
+    wait(23h)
+    kill()
+    start([])
+
+    expect transfer("j3", "new", by: with_key(grower(), 0)).body == seeded.body
+    expect clear(first, with_key(manager(), 1)).body == cleared.body
+    expect set_limit(with_key(manager(), 2), "oyster", 9).body == raised.body
+    expect held_by("new") == [second]
+    expect is_refused(transfer("b2", "newer"), 409, "generation_limit")
+  })
+}
+
+test "a key only stands for one person's one request, and for a day" {
+  with_farm(() => {
+    first = file_report("j1", by: with_key(grower(), 0)).text_at("id")
+    expect is_refused(file_report("j2", by: with_key(grower(), 0)), 409, "key_reused")
+    other = file_report("j1", by: with_key(signed_in("gwen"), 0)).text_at("id")
+
+    wait(25h)
+    late = file_report("j1", by: with_key(grower(), 0)).text_at("id")
+    expect held_by("j1") == [first, other, late] and held_by("j2").is_empty()
+  })
+}
+
+test "a transfer that was refused is judged afresh when it's retried" {
+  with_farm(() => {
+    id = report("j1")
+    expect is_refused(transfer("j3", "new", by: with_key(grower(), 0)), 409, "quarantined")
+    expect clear(id).status() == 200
+    expect transfer("j3", "new", by: with_key(grower(), 0)).status() == 201
   })
 }
 
