@@ -272,6 +272,22 @@ test "only a manager lifts a quarantine, and the report stays on record" {
   })
 }
 
+test "a note and a reason are kept as they were sent, and a reason is optional and limited" {
+  with_farm(() => {
+    longest = " \"Grün\"\n\\ 🍄".repeat(66) + " the end. "
+    expect longest.size == 1000
+    id = file_report("j1", longest).text_at("id")
+    (path, too_long) = ("/reports/{id}/clear", longest + "!")
+    expect manager().post(path, json.object().put("reason", too_long).finish()).status() == 400
+    expect held_by("j1") == [id]
+    expect manager().post(path, json.object().put("reason", longest).finish()).status() == 200
+
+    shown = grower().get("/reports/{id}")
+    expect shown.text_at("note") == longest and shown.text_at("clearance.reason") == longest
+    expect manager().post("/reports/{report("j1")}/clear", `{}`).text_at("clearance.reason") == ""
+  })
+}
+
 test "clearing one report doesn't free what another covers, from above, below or the same place" {
   (first_on, second_on) = each(("p1", "j3"), ("j3", "p1"), ("j1", "j1"))
   with_farm(() => {
