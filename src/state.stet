@@ -201,6 +201,14 @@ pub State is saved_state.Stored {
     kept_stamps = tx.keeps_rule("an entry has the caller's name and the change's time", stamped)
     proved require kept_stamps
 
+    // A public route or a job has no caller, so its entries would be in nobody's name. This rule is
+    // only checked, since a proof doesn't know that a signed-in caller's name is never empty.
+    has_caller = tx.user_id != ""
+    signed = containers.all_changes(before.containers, (_, _, _) => has_caller)
+      and reports.all_changes(before.reports, (_, _, _) => has_caller)
+
+    tx.guard_rule("only someone who is signed in makes an entry", signed)
+
     if not tx.skips_proof {
       proved require if before.is_tree() { after.is_tree() }
       proved require if before.has_no_stray_report() { after.has_no_stray_report() }

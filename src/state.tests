@@ -38,8 +38,13 @@ fn put_container(
 
 // Returns the name of the first rule that refuses this edit by someone in this role, if any does.
 // The tests name the rule, so that one can't go missing behind another that refuses the same edit.
-fn broken_rule(role: Int, make_edit: fn(edit State), before: State = farm()) -> Text? {
-  var after = copy before, tx = saved_state.fake_tx(current.by, current.at, role)
+fn broken_rule(
+  role: Int,
+  make_edit: fn(edit State),
+  before: State = farm(),
+  caller: Str = current.by,
+) -> Text? {
+  var after = copy before, tx = saved_state.fake_tx(caller, current.at, role)
   make_edit(edit after)
   saved_state.run_rules(before, after, edit tx)
   tx.broken_rule.map(broken => "{broken.text()}")
@@ -161,4 +166,19 @@ test "nothing is saved in someone else's name, or at another time" {
   expect broken_rule(manager_role, state => {
     put_container(edit state, "new", ["p1"], recorded: stamp)
   }) == rule
+}
+
+test "only someone who is signed in makes an entry" {
+  rule = "only someone who is signed in makes an entry"
+  nameless = Stamp { ..current, by: "" }
+  expect broken_rule(grower_role, state => put_report(edit state, "j1", nameless), caller: "")
+    == rule
+  broken = broken_rule(grower_role, caller: "", make_edit: state => {
+    put_container(edit state, "new", ["p1"], recorded: nameless)
+  })
+
+  expect broken == rule
+
+  // The store's own upkeep has no caller, and makes no entry.
+  expect broken_rule(grower_role, _ => {}, caller: "") is none
 }
