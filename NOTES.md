@@ -29,6 +29,7 @@ SPEC.md doesn't settle these. Each says what the service does for now.
 8. Each limit, container, report and clearance has the name of whoever entered it, and the time of
    their request.
 9. A report is about a container that's already on record, so nothing starts out in quarantine.
+10. Only a plate can have no parent. Every jar and block was seeded from a container on record.
 
 ## Other rules
 - The service keeps one farm's ledger, and everyone with a token sees all of it.

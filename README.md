@@ -62,25 +62,54 @@ shows that report under `held_by`, until the manager clears it.
   or `already_cleared`. Bad input gets 400, a bad token 401, and a grower on a manager's route 403.
 
 ## What's proved and what's tested
-The proofs take the server library's store and sign-in on trust.
+The proofs take the server library's store and sign-in on trust. They're about calls that return, so
+they don't rule out a request that panics and gets 500.
 
 **Proved of every route, and also checked before each change is saved** (src/state.stet):
 - A new container has its parent's strain, is one generation past it, and is within the limit that
-  the strain has at the time.
+  the strain has at the time. Only a plate can have no parent.
 - Nothing is drawn from a container that has an open report on it or on an ancestor.
 - Only a manager sets a limit or clears a report.
 - No container is edited or removed. No report is removed, or changed except by being cleared once.
+- A report is about a container that's on record.
+- Each limit, container, report and clearance is saved with its caller's name and the server's time
+  at that change.
+
+These rules don't see the request, so they don't say that a route saves what was asked for, or that
+it accepts anything at all.
+
+**Checked before each change is saved, but not proved:** no container or report is saved without a
+signed-in caller.
 
 **Proved of the functions that the routes call** (src/lineage.stet and src/quarantine.stet):
 - A transfer is accepted exactly when its source exists, nothing holds the source, the limit allows
-  another generation and the label is free.
+  another generation and the label is free. A culture is accepted exactly when its strain exists and
+  its label is free. Neither starts out in quarantine.
+- A report is accepted exactly when its container exists and has fewer than 100 open reports of its
+  own, and a clearance exactly when its report is open.
 - A container is held by its own open reports and by whatever holds its parent, and by no others. So
   a report reaches every descendant, and never a parent or a sibling.
 - Filing or clearing a report leaves every other report's holds as they were. A cleared report holds
   nothing.
-- The list of a container's holds has every report that holds it, and no others.
 
-**Only tested:** that the routes pass on what was sent and reply with what was worked out, the lists
-and their order, tokens and their roles, retries, simultaneous requests, and that what was
-acknowledged survives a crash or a failing disk. The tests compare the whole server with a plain
-model, and test/largest.stet runs the built program at its limits.
+**Proved of the replies about containers,** up to where they're turned into JSON
+(src/containers.stet):
+- When `GET /containers/:label` shows a container, `held_by` has every report that holds it and no
+  others, each with its own container, author and time. `quarantined` is true exactly when `held_by`
+  isn't empty, and the other fields are the stored container's.
+- Each item in the list of containers or of descendants is a stored container, with its true fields
+  and `quarantined`.
+- Each item in a list of descendants does descend from that container, and the index that the list
+  is read from has every descendant. That the pages together leave none out is only tested.
+
+**Only tested:**
+- That the routes accept a valid request, pass on what was sent, and give the right refusal.
+- The JSON itself, the replies to writes, and the replies about strains and reports.
+- The order of `held_by`, and that no hold is in it twice.
+- Each list's order, its page sizes, and that following `next` reaches every item once.
+- Tokens and their roles, and that an entry's name and time are those of its HTTP request.
+- Retries and simultaneous requests, and that each kind of write survives a crash, a power loss or a
+  failing disk once it's acknowledged.
+
+The tests compare the whole server with a plain model of several strains, cultures and people, and
+test/largest.stet runs the built program at its limits.
