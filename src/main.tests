@@ -5,7 +5,8 @@ import time
 import server/access_test { Customer }
 import server/request_search
 import server/scenarios {
-  Reply, TestClient, anonymous, as_user, checkpoint, kill, power_loss, start, wait, write_file,
+  Reply, TestClient, anonymous, as_user, checkpoint, kill, main_host, power_loss, start, wait,
+  write_file,
 }
 
 with scenarios
@@ -886,6 +887,28 @@ test "whatever fails, an acknowledged limit is kept, and transfers are held to i
 
     expect is_refused(transfer("j1", "new"), 409, "generation_limit")
     expect transfer("p1", "new").status() == 201
+  })
+}
+
+// Unlike `set_disk_fault(:full)`, this still lets the store write in the room that it has reserved.
+fn set_free_space(bytes: Int) {
+  main_host().edit_disk(disk => { disk.free_bytes = bytes })
+}
+
+test "a grower can report contamination when there's no room for a transfer" {
+  by = each(grower(), with_key(grower(), 0))
+  with_farm(() => {
+    set_free_space(0)
+    expect transfer("j2", "new").status() == 507
+    filed = file_report("j1", "x".repeat(1000), by)
+    expect filed.status() == 201
+
+    set_free_space(1_000_000_000)
+    power_loss()
+    start([])
+    expect held_by("b1") == [filed.text_at("id")]
+    expect is_refused(transfer("j3", "new"), 409, "quarantined")
+    expect transfer("j2", "new").status() == 201
   })
 }
 
