@@ -15,6 +15,9 @@ SPEC.md doesn't settle these. Each says what the service does for now.
   one branch held, report that branch first, and then clear the wider report.
 - **Can a mistaken entry be corrected?** A mistaken report can be cleared. A container can't be
   edited or removed, since moving it in the tree could take it out of a quarantine.
+- **When storage is short, should a report give up its idempotency key in order to be saved?** No,
+  so a retry never files it twice. It gets 507 if its note is over about 300 bytes on a full disk,
+  or if memory is 70% full and the grower has used 1,000 keys that day. It fits without the key.
 
 ## Rules that must always hold
 1. Each transfer adds one generation, and none passes its strain's limit.

@@ -21,6 +21,11 @@ replace it by renaming a new one over it.
 | `TOKENS_FILE` | tokens | Who may sign in |
 | `DATA` | data | The folder that it saves in |
 | `DATA_THERE` | | Set it to 1 after the first run, and the service won't start if its data is missing |
+| `STET_MEMORY` | the machine's | The most memory that it uses, such as `2G`. The whole ledger is kept there |
+
+When the disk is full, or about three quarters of that memory, a grower's cultures and transfers
+get 507. Reports and managers' writes go on until a small reserve is used up too. A report that has
+an `Idempotency-Key` may be refused sooner, so after a 507, send it again without the key.
 
 This sets a limit, grows a plate into a block, and reports the jar in between. The block's page then
 shows that report under `held_by`, until the manager clears it.
@@ -110,6 +115,7 @@ signed-in caller.
 - Tokens and their roles, and that an entry's name and time are those of its HTTP request.
 - Retries and simultaneous requests, and that each kind of write survives a crash, a power loss or a
   failing disk once it's acknowledged.
+- That a report can be filed on a full disk.
 
 The tests compare the whole server with a plain model of several strains, cultures and people, and
 test/largest.stet runs the built program at its limits.

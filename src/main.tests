@@ -896,11 +896,11 @@ fn set_free_space(bytes: Int) {
 }
 
 test "a grower can report contamination when there's no room for a transfer" {
-  by = each(grower(), with_key(grower(), 0))
+  (by, note_size) = each((grower(), 1000), (with_key(grower(), 0), 300))
   with_farm(() => {
     set_free_space(0)
     expect transfer("j2", "new").status() == 507
-    filed = file_report("j1", "x".repeat(1000), by)
+    filed = file_report("j1", "x".repeat(note_size), by)
     expect filed.status() == 201
 
     set_free_space(1_000_000_000)
@@ -909,6 +909,18 @@ test "a grower can report contamination when there's no room for a transfer" {
     expect held_by("b1") == [filed.text_at("id")]
     expect is_refused(transfer("j3", "new"), 409, "quarantined")
     expect transfer("j2", "new").status() == 201
+  })
+}
+
+// The store's reserve only takes small changes, and a key is saved with a copy of the reply.
+test "on a full disk, a long report that's refused with its key can be sent without it" {
+  with_farm(() => {
+    set_free_space(0)
+    expect transfer("j2", "new").status() == 507
+    note = "x".repeat(1000)
+    expect file_report("j1", note, with_key(grower(), 0)).status() == 507
+    id = file_report("j1", note).text_at("id")
+    expect held_by("b1") == [id]
   })
 }
 

@@ -32,6 +32,8 @@ data NewReport is Json { container: Name, note: Note = "" }
 
 fn file_report(grower: Grower, request: Request, new: NewReport) -> Response {
   database.write(request, grower, (state, tx) => {
+    // If a full disk or memory turned a report away, its container would go on looking clean.
+    tx.allow_when_full()
     id = tx.new_id()
     report = Report { container: new.container, note: new.note, filed: stamp(tx) }
     quarantine.file_report(edit state, id, report) catch refusal { fail refusal.to_error() }
