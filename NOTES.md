@@ -18,6 +18,9 @@ SPEC.md doesn't settle these. Each says what the service does for now.
 - **When storage is short, should a report give up its idempotency key in order to be saved?** No,
   so a retry never files it twice. It gets 507 if its note is over about 300 bytes on a full disk,
   or if memory is 70% full and the grower has used 1,000 keys that day. It fits without the key.
+- **Should a broken tokens file lock everyone out?** No, the last good list stays in use, so that a
+  typo doesn't stop growers from reporting. But a manager who was removed in the same edit can still
+  lift a quarantine until the file is mended.
 
 ## Rules that must always hold
 1. Each transfer adds one generation, and none passes its strain's limit.

@@ -9,6 +9,10 @@ Each line of the tokens file has a name, a role and a token. Role 0 is a grower,
 manager, who can also do all that a grower can. Changes to the file take effect within seconds, so
 replace it by renaming a new one over it.
 
+**After you remove someone, check that their token gets 401.** If the file is missing, has a bad
+line or lists nobody, the service logs `reload: failed`, and all the old tokens go on working. To
+remove everyone, leave just a blank line in the file, and send the service SIGHUP.
+
     stet build
     MANAGER=$(openssl rand -hex 16) GROWER=$(openssl rand -hex 16)
     (umask 077; printf 'mia 1 %s\ngus 0 %s\n' "$MANAGER" "$GROWER" > tokens)

@@ -5,8 +5,8 @@ import time
 import server/access_test { Customer }
 import server/request_search
 import server/scenarios {
-  Reply, TestClient, anonymous, as_user, checkpoint, kill, main_host, power_loss, start, wait,
-  write_file,
+  Reply, TestClient, anonymous, as_user, checkpoint, kill, main_host, power_loss, reload_config,
+  start, wait, write_file,
 }
 
 with scenarios
@@ -73,6 +73,43 @@ test "a change to the tokens file takes effect without a restart" {
     wait(5s)
     expect set_limit(signed_in("mia"), "oyster", 3).status() == 401
     expect set_limit(signed_in("gus"), "oyster", 3).status() == 201
+  })
+}
+
+test "a tokens file that has a bad line, or lists nobody, is ignored and logged" {
+  contents = each("gus 0 token-of-gus-for-tests\ngwen grower token-of-gwen-for-tests\n", "", "\n")
+  with_server(() => {
+    wait(5s)
+    since = checkpoint()
+    write_file("tokens", contents)
+    wait(5s)
+    expect since.was_logged("reload: failed")
+    expect set_limit(manager(), "oyster", 3).status() == 201
+  })
+}
+
+test "a blank line and SIGHUP sign everyone out" {
+  with_server(() => {
+    reload_config([("tokens", "\n".bytes)])
+    wait(5s)
+    expect set_limit(manager(), "oyster", 3).status() == 401
+    expect grower().get("/strains").status() == 401
+  })
+}
+
+test "a manager who loses that role while their request is arriving doesn't lift a quarantine" {
+  contents = each("gus 0 token-of-gus-for-tests\n", staff_list.replace("mia 1", "mia 0"))
+  with_farm(() => {
+    id = report("j1")
+    (reply, _) = tasks.all(
+      () => clear(id, manager().with_slow_body(20s).with_timeout(1m)),
+      () => {
+        wait(5s)
+        write_file("tokens", contents)
+      },
+    )
+
+    expect reply.status() == 503 and held_by("b1") == [id]
   })
 }
 
