@@ -10,11 +10,18 @@ SPEC.md doesn't settle these. Each says what the service does for now.
 - **What does lowering a limit do to containers that are already past it?** They stay on record and
   aren't quarantined, but nothing more can be drawn from them.
 - **Can a transfer that was made before a report be entered after it?** Not while the report is
-  open. The service goes by the order in which things are entered.
+  open. The service goes by the order in which things are entered. So that container has no page to
+  show the hold, and if it's entered as a fresh culture, it counts as clean and as generation 0.
+  The alternative is to record it, already in quarantine.
 - **Can a manager free part of what a report covers?** No, a report is cleared as a whole. To keep
   one branch held, report that branch first, and then clear the wider report.
 - **Can a mistaken entry be corrected?** A mistaken report can be cleared. A container can't be
-  edited or removed, since moving it in the tree could take it out of a quarantine.
+  edited or removed, since moving it in the tree could take it out of a quarantine. So one that was
+  entered under the wrong source isn't held by reports on its real one, and needs its own report.
+- **Are 100 open reports on one container enough?** The next is refused, even from a manager, so it
+  holds nothing once the others are cleared. The cap keeps a container's page to one reply.
+- **Should a repeated write show the quarantine as it is now?** It gets the first reply as it was,
+  so it can say `"quarantined": false` of a container that's now held. A `GET` is always current.
 - **When storage is short, should a report give up its idempotency key in order to be saved?** No,
   so a retry never files it twice. It gets 507 if its note is over about 300 bytes on a full disk,
   or if memory is 70% full and the grower has used 1,000 keys that day. It fits without the key.
@@ -45,5 +52,4 @@ SPEC.md doesn't settle these. Each says what the service does for now.
 - A clearance is final. To hold a container again, file a new report.
 - A manager may clear a report that they filed themselves.
 - A transfer that's both from quarantine and past the limit is refused as `quarantined`.
-- A repeated write gets the first reply as it was, so its `quarantined` may be out of date.
 - A write that was refused is judged afresh when it's retried, even under the same key.

@@ -66,6 +66,8 @@ shows that report under `held_by`, until the manager clears it.
   only over when `next` is null.
 - A write that repeats one of its caller's `Idempotency-Key` headers within a day gets the first
   reply again, so it's safe to retry. A different request under that key gets 409 `key_reused`.
+  Once memory is half full, a reply of over 2,000 bytes isn't kept, and its repeat gets 409
+  `already_done`.
 - A refusal is `{"error": CODE, "message": …}`. A 404 has `unknown_strain`, `unknown_container` or
   `unknown_report`. A 409 has `label_taken`, `quarantined`, `generation_limit`, `too_many_reports`
   or `already_cleared`. Bad input gets 400, a bad token 401, and a grower on a manager's route 403.
@@ -84,8 +86,8 @@ they don't rule out a request that panics and gets 500.
 - Each limit, container, report and clearance is saved with its caller's name and the server's time
   at that change.
 
-These rules don't see the request, so they don't say that a route saves what was asked for, or that
-it accepts anything at all.
+These rules don't see the request, so they don't say that a route saves what was asked for and
+nothing more, or that it accepts anything at all.
 
 **Checked before each change is saved, but not proved:** no container or report is saved without a
 signed-in caller.
@@ -113,10 +115,12 @@ signed-in caller.
 
 **Only tested:**
 - That the routes accept a valid request, pass on what was sent, and give the right refusal.
+- That a request to clear one report clears no other. The proof is of the function that it calls.
 - The JSON itself, the replies to writes, and the replies about strains and reports.
 - The order of `held_by`, and that no hold is in it twice.
 - Each list's order, its page sizes, and that following `next` reaches every item once.
-- Tokens and their roles, and that an entry's name and time are those of its HTTP request.
+- Tokens, which roles count as a manager's, and that an entry's name and time are those of its HTTP
+  request.
 - Retries and simultaneous requests, and that each kind of write survives a crash, a power loss or a
   failing disk once it's acknowledged.
 - That a report can be filed on a full disk.
