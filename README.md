@@ -2,7 +2,7 @@
 
 An HTTP service that tracks mushroom cultures from plate to fruiting block. It limits how many
 generations each strain runs, and quarantines a contaminated container along with all of its
-descendants. SPEC.md is the brief, and NOTES.md has the rules and the open questions.
+descendants. SPEC.md is the brief, and NOTES.md has the rules.
 
 ## Running it
 Each line of the tokens file has a name, a role and a token. Role 0 is a grower, and role 1 is a lab
@@ -43,6 +43,14 @@ shows that report under `held_by`, until the manager clears it.
     as $GROWER /containers/b1
     as $MANAGER /reports/$ID/clear --json '{"reason": "retested clean"}'
 
+## Late and mistaken entries
+- **A transfer from a quarantined source is refused, even if it was made before the report.** Set
+  that container aside, and enter the transfer if the report is cleared. Never enter it as a fresh
+  culture, since it would then count as clean, and as generation 0.
+- **A container can't be edited or removed.** One that was entered under the wrong source isn't held
+  by reports on its real source, so it needs its own report.
+- A mistaken report stays on record, and a manager can clear it.
+
 ## Routes
 | Route | Who | What it does |
 |-|-|-|
@@ -68,6 +76,8 @@ shows that report under `held_by`, until the manager clears it.
   reply again, so it's safe to retry. A different request under that key gets 409 `key_reused`.
   Once memory is half full, a reply of over 2,000 bytes isn't kept, and its repeat gets 409
   `already_done`.
+- Only a `GET` shows a quarantine as it is now. A repeated write gets its first reply as it was, so
+  it can say `"quarantined": false` of a container that's now held.
 - A refusal is `{"error": CODE, "message": …}`. A 404 has `unknown_strain`, `unknown_container` or
   `unknown_report`. A 409 has `label_taken`, `quarantined`, `generation_limit`, `too_many_reports`
   or `already_cleared`. Bad input gets 400, a bad token 401, and a grower on a manager's route 403.
