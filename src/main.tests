@@ -525,6 +525,70 @@ test "a list skips and repeats nothing when the farm changes, or restarts, betwe
   })
 }
 
+// Seeds `count` containers from `source`, and returns their labels, which are `prefix` and a
+// number.
+fn seed(source: Str, prefix: Str, count: Size, kind: Str) -> List<Text> {
+  labels = List.filled_by(count, i => "{prefix}{i}")
+  for label in labels { expect transfer(source, label, kind).status() == 201 }
+  labels
+}
+
+// The plate p seeds j0 to j9. Each jA seeds jA-0 to jA-9, and each jA-B seeds the blocks bA-B-0 to
+// bA-B-24. Returns p's descendants, by label.
+fn grow_large_family() -> List<Text> {
+  expect set_limit(manager(), "oyster", 3).status() == 201
+  expect start_culture("p").status() == 201
+  var family = seed("p", "j", 10, "jar")
+  for a in 0..10 {
+    family.append(seed("j{a}", "j{a}-", 10, "jar"))
+    for b in 0..10 { family.append(seed("j{a}-{b}", "b{a}-{b}-", 25, "block")) }
+  }
+
+  family.sorted()
+}
+
+fn is_from_j9(label: Str) -> Bool { label.starts_with("j9") or label.starts_with("b9-") }
+
+test "following next reaches all of 2,610 descendants and 600 cleared reports, even after a kill" {
+  set_time_limit(5m)
+  with_server(() => {
+    family = grow_large_family()
+    expect family.size == 2610 and family[0] == "b0-0-0" and family.count(is_from_j9) == 261
+    expect whole_column("/containers/p/descendants?limit=200", "label") == family
+    expect whole_column("/containers/p/descendants?", "label") == family
+
+    on_j9 = report("j9")
+    expect_containers(family)
+
+    clean_blocks = family.filter(label => label.starts_with("b") and not is_from_j9(label))
+    cleared = clean_blocks[..600].map(label => report(label))
+    for id in cleared { expect clear(id).status() == 200 }
+    expect_containers(family)
+    expect_reports(on_j9, cleared)
+
+    kill()
+    start([])
+    expect whole_column("/containers/p/descendants?", "label") == family
+    expect_containers(family)
+    expect_reports(on_j9, cleared)
+  })
+}
+
+// Checks both lists of the large family's containers, once j9 has been reported.
+fn expect_containers(family: List<Text>) {
+  descendants = pages("/containers/p/descendants?limit=200")
+  expect descendants.flat_map(page => column(page, "label")) == family
+  expect descendants.flat_map(page => column(page, "quarantined"))
+    == family.map(label => "{is_from_j9(label)}")
+  expect whole_column("/containers?limit=200", "label") == family + ["p"]
+}
+
+// Checks both lists of reports. `cleared` is in the order that they were filed.
+fn expect_reports(open: Text, cleared: [Text]) {
+  expect whole_column("/reports?status=cleared&limit=200", "id") == cleared.reversed()
+  expect whole_column("/reports?", "id") == [open]
+}
+
 // A plain model, written from SPEC.md. It keeps only each container's parent, and calls nothing of
 // the server's.
 data ModelStrain { limit: Int, by: Text }
