@@ -2,6 +2,7 @@
 import format
 import json { Json }
 import server/http { Created, Reply, Request, Response }
+import server/store
 import server/verbs { Verbs }
 import ./access { Grower }
 import ./lineage
@@ -136,6 +137,9 @@ fn container_page(state: State, wanted: Wanted) -> Page<ContainerView> {
     every shown in result.items { is_true_view(state, shown) }
   }
 
+  claim never uses store.Iter.limit except [store.Iter.page]
+  claim paging.is_stores_page<Container, store.ByKey, ContainerView>(wanted, result)
+
   rows = state.containers.all()
   paging.reply(rows.page(wanted.cursor, wanted.limit, (label, row) => view(state, label, row)))
 }
@@ -154,6 +158,11 @@ fn descendant_page(state: State, label: Str, wanted: Wanted) -> Page<ContainerVi
     if state.containers.row(found) is some(row) { view(state, found, row) returns _ }
   } {
     every shown in result.items { is_true_view(state, shown) and shown.ancestors.has(label) }
+  }
+
+  claim never uses store.Iter.limit except [store.Iter.page]
+  claim if succeeds {
+    paging.is_stores_page<Container, store.ByIndex<Text>, ContainerView>(wanted, result)
   }
 
   if not state.containers.has(label) { fail Refusal.unknown_container.to_error() }

@@ -1,6 +1,7 @@
 // The routes for reports of contamination.
 import json { Json }
 import server/http { Created, Reply, Request, Response }
+import server/store
 import server/verbs { Verbs }
 import ./access { Grower, Manager }
 import ./paging { Page, Wanted }
@@ -45,6 +46,11 @@ type Status = open | cleared
 data Filter is http.Query { status: Status = :open }
 
 fn list(_: Grower, request: Request, filter: Filter, wanted: Wanted) -> Page<ReportView> {
+  claim never uses store.Iter.limit except [store.Iter.page]
+  claim if succeeds {
+    paging.is_stores_page<Report, store.ByIndex<Text>, ReportView>(wanted, result)
+  }
+
   database.read(request, state => {
     rows = state.reports.all_with_key(it => it.is_open, filter.status is :open).reversed()
     paging.reply(rows.page(wanted.cursor, wanted.limit, (id, report) => view(id, report)))

@@ -2,6 +2,7 @@
 import error
 import json { Json }
 import server/http { Request, Response }
+import server/store
 import server/verbs { Verbs }
 import ./access { Grower, Manager }
 import ./paging { Page, Wanted }
@@ -19,6 +20,11 @@ fn view(name: Str, strain: Strain) -> StrainView {
 }
 
 fn list(_: Grower, request: Request, wanted: Wanted) -> Page<StrainView> {
+  claim never uses store.Iter.limit except [store.Iter.page]
+  claim if succeeds {
+    paging.is_stores_page<Strain, store.ByKey, StrainView>(wanted, result)
+  }
+
   database.read(request, state => {
     rows = state.strains.all()
     paging.reply(rows.page(wanted.cursor, wanted.limit, (name, strain) => view(name, strain)))
