@@ -33,6 +33,8 @@
 - A clearance is final. To hold a container again, file a new report.
 - A manager may clear a report that they filed themselves.
 - A transfer that's both from quarantine and past the limit is refused as `quarantined`.
+- A list isn't a snapshot. An item that joins it while it's being read is only reached if it comes
+  after the pages that have been read.
 - A write that was refused is judged afresh when it's retried, even under the same key.
 - A report never gives up its idempotency key in order to be saved, so a retry under that key never
   files it twice. It gets 507 if its note is over about 300 bytes on a full disk, or if memory is

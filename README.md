@@ -123,6 +123,13 @@ signed-in caller.
 - Each item in a list of descendants does descend from that container, and the index that the list
   is read from has every descendant. That the pages together leave none out is only tested.
 
+**Proved of every list, however long it is,** up to where it's turned into JSON (src/paging.stet):
+- A page has exactly the items and the `next` that the store gave for the request's `cursor` and
+  `limit`. The compiler also checks that no list asks the store to stop after a number of rows.
+
+That doesn't say that a list asks the store for the right rows and keeps each one, or that the
+store's pages miss none.
+
 **Only tested:**
 - That the routes accept a valid request, pass on what was sent, and give the right refusal.
 - That a request to clear one report clears no other. The proof is of the function that it calls.
@@ -136,4 +143,13 @@ signed-in caller.
 - That a report can be filed on a full disk.
 
 The tests compare the whole server with a plain model of several strains, cultures and people, and
-test/largest.stet runs the built program at its limits.
+test/largest.stet runs the built program at its limits. These are the longest lists that they follow
+to the end:
+
+| List | Items |
+|-|-|
+| A container's descendants | 2,610 |
+| Containers | 2,611 |
+| Cleared reports | 600 |
+| Open reports | 10,100, but their order is only checked on 205 |
+| Strains | 205 |
