@@ -1,10 +1,11 @@
 # Notes
 
 ## Rules that must always hold
-1. Each transfer adds one generation, and none passes its strain's limit.
+1. A transfer or a batch makes containers of its sources' one strain, one generation past the
+   highest of theirs, and none passes its strain's limit.
 2. Nothing is drawn from quarantined material.
-3. A report quarantines its container and everything descended from it, whenever that was entered,
-   and nothing else.
+3. A report quarantines its container and everything descended from it, through any source and
+   whenever that was entered, and nothing else.
 4. Clearing one report never frees a container that another report still covers.
 5. A grower can always see exactly which reports are holding a container.
 6. Only a lab manager can set a limit or lift a quarantine.
@@ -16,6 +17,11 @@
 10. Only a plate can have no parent. Every jar and block was seeded from a container on record.
 11. However long a list is, following `next` until it's null reaches every item exactly once, in
     order.
+12. A batch is recorded whole or not at all, even if it's refused, races with a report or the server
+    crashes.
+13. Mixing never makes material younger or cleaner: it can't get round a generation limit or a
+    quarantine.
+14. No container has more than 100 ancestors.
 
 ## Other rules
 - The service keeps one farm's ledger, and everyone with a token sees all of it.
@@ -32,7 +38,12 @@
   the wider report.
 - A clearance is final. To hold a container again, file a new report.
 - A manager may clear a report that they filed themselves.
-- A transfer that's both from quarantine and past the limit is refused as `quarantined`.
+- A transfer is refused for the same reasons as a batch of one, and in the same order.
+- A name that's both a source and a label of one batch isn't bad input. It gets `unknown_container`
+  if it's not on record, and otherwise `label_taken`.
+- A batch has no record of its own. Its containers only share their fields.
+- A repeat of a write that was made before containers had `sources` gets its first reply, without
+  them.
 - A list isn't a snapshot. An item that joins it while it's being read is only reached if it comes
   after the pages that have been read.
 - A write that was refused is judged afresh when it's retried, even under the same key.
