@@ -25,6 +25,7 @@ data ContainerView {
   kind: Kind,
   generation: Int,
   parent: Text?,
+  sources: List<Text>,
   ancestors: List<Text>,
   recorded: Stamp,
   quarantined: Bool,
@@ -37,8 +38,9 @@ spec fn is_true_view(state: State, shown: ContainerView) -> Bool {
   state.containers.row(shown.label) is some(container)
     and shown.strain == container.strain
     and shown.kind == container.kind
-    and shown.generation == container.ancestors.size
+    and shown.generation == container.generation
     and shown.parent == container.ancestors.last()
+    and shown.sources == container.sources
     and shown.ancestors == container.ancestors
     and shown.recorded == container.recorded
     and shown.quarantined == any id: Text { is_holding(state, id, shown.label) }
@@ -52,8 +54,9 @@ fn view(state: State, label: Str, container: Container) -> ContainerView {
     label,
     strain: container.strain,
     kind: container.kind,
-    generation: container.generation(),
+    generation: container.generation,
     parent: container.parent(),
+    sources: container.sources,
     ancestors: container.ancestors,
     recorded: container.recorded,
     quarantined: quarantine.is_quarantined(state, label),

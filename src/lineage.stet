@@ -9,6 +9,8 @@ pub fn start_culture(edit state: State, label: Str, strain: Str, recorded: Stamp
   claim if succeeds {
     state.containers.row(label) == some(result)
       and result.strain == strain
+      and result.sources.is_empty()
+      and result.generation == 0
       and result.ancestors.is_empty()
   }
 
@@ -20,7 +22,7 @@ pub fn start_culture(edit state: State, label: Str, strain: Str, recorded: Stamp
   if not state.strains.has(strain) { fail Refusal.unknown_strain }
   if state.containers.has(label) { fail Refusal.label_taken }
 
-  plate = Container { strain, kind: :plate, ancestors: [], recorded }
+  plate = Container { strain, kind: :plate, sources: [], generation: 0, ancestors: [], recorded }
   state.containers.insert(label, plate)
   plate
 }
@@ -37,6 +39,8 @@ pub fn transfer(
   claim if succeeds {
     old state.containers.row(source) is some(parent)
       and state.containers.row(label) == some(result)
+      and result.sources == [source]
+      and result.generation == parent.generation + 1
       and result.ancestors == parent.ancestors + [source]
       and result.kind == kind
   }
@@ -51,11 +55,13 @@ pub fn transfer(
   if quarantine.is_quarantined(state, source) { fail Refusal.quarantined }
 
   strain = state.strains.get(parent.strain) else panic("a strain is never removed")
-  if parent.generation() >= strain.generation_limit { fail Refusal.generation_limit }
+  if parent.generation >= strain.generation_limit { fail Refusal.generation_limit }
 
   child = Container {
     strain: parent.strain,
     kind,
+    sources: [source],
+    generation: parent.generation + 1,
     ancestors: parent.ancestors + [source],
     recorded,
   }
@@ -67,6 +73,6 @@ pub fn transfer(
 spec fn can_seed(state: State, label: Str) -> Bool {
   state.containers.row(label) is some(container)
     and state.strains.row(container.strain) is some(strain)
-    and container.ancestors.size + 1 <= strain.generation_limit
+    and container.generation + 1 <= strain.generation_limit
     and not any id: Text { is_holding(state, id, label) }
 }

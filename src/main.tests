@@ -383,6 +383,35 @@ test "each entry says who made it and when, whatever is entered later" {
   })
 }
 
+// The last release before batches saved this. It's the farm of `with_farm`, with a report on j3.
+const ledger_v1 = embed "../test/ledger_v1/"
+
+test "a ledger from before batches opens, and its containers gain their sources" {
+  var files: List<(Str, [u8])> = [("tokens", staff_list.bytes)]
+  paths = ledger_v1.map(((name, _)) => "old/{name}")
+  for i, (_, contents) in ledger_v1 { files.push((paths[i], contents)) }
+  scenarios.run(main, settings: ["DATA=old", "DATA_THERE=1"], files: files, () => {
+    expect transfer("b2", "new").json_at("ancestors") == `["p1","j2","b2"]`
+    kill()
+    start([])
+
+    all = grower().get("/containers")
+    expect column(all, "label") == ["b1", "b2", "j1", "j2", "j3", "new", "p1"]
+    expect column(all, "generation") == ["3", "2", "1", "1", "2", "3", "0"]
+    expect List.filled_by(7, i => all.json_at("items.{i}.sources"))
+      == [`["j3"]`, `["j2"]`, `["p1"]`, `["p1"]`, `["j1"]`, `["b2"]`, `[]`]
+    expect grower().get("/containers/b1").body.replace(`"sources":["j3"],`, "")
+      == `{"label":"b1","strain":"oyster","kind":"block","generation":3,"parent":"j3",`
+        + `"ancestors":["p1","j1","j3"],"recorded":{"by":"gus","at":"2027-01-06T06:53:15.458Z"},`
+        + `"quarantined":true,"held_by":[{"id":"0664612d55f408f6c36419508df5a85e",`
+        + `"container":"j3","filed":{"by":"gus","at":"2027-01-06T06:53:15.477Z"}}]}`
+
+    expect column(grower().get("/containers/j1/descendants"), "label") == ["b1", "j3"]
+    expect is_refused(transfer("j3", "newer"), 409, "quarantined")
+    expect is_refused(transfer("new", "newer"), 409, "generation_limit")
+  })
+}
+
 // One field of each item on a page.
 fn column(page: Reply, field: Str) -> List<Text> {
   List.filled_by(Size(page.int_at("items.size")), i => page.text_at("items.{i}.{field}"))
@@ -696,6 +725,7 @@ fn Model.expect_shown(self, reply: Reply, at: Str, label: Str) {
   expect reply.text_at("{at}kind") == container.kind
   expect reply.text_at("{at}recorded.by") == container.by
   expect reply.int_at("{at}generation") == ancestors.size
+  expect reply.json_at("{at}sources") == json.encode(copy ancestors.last_items(1))
   expect reply.json_at("{at}ancestors") == json.encode(ancestors)
   expect reply.json_at("{at}parent") == (ancestors.last().map(it => json.quote(it)) else "null")
   expect reply.json_at("{at}quarantined") == "{not @held_by(label).is_empty()}"

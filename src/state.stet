@@ -27,12 +27,31 @@ pub type Kind = plate | jar | block
 pub data Container {
   strain: Text,
   kind: Kind,
+  // The labels of the containers that it was seeded from, sorted. A culture has none.
+  sources: List<Text>,
+  generation: Size,
   // The labels of everything that it descends from, from the culture's first plate to its parent.
   ancestors: List<Text>,
   recorded: Stamp,
 }
 
-pub fn Container.generation(self) -> Int { @ancestors.size }
+pub Container is store.Row {
+  version = 2
+  fn upgrade(take old: ContainerV1) -> Container {
+    Container {
+      strain: old.strain,
+      kind: old.kind,
+      sources: old.ancestors.last_items(1),
+      generation: old.ancestors.size,
+      ancestors: old.ancestors,
+      recorded: old.recorded,
+    }
+  }
+}
+
+// A container as it was saved before there were batches, when its ancestors were a single line.
+data ContainerV1 { strain: Text, kind: Kind, ancestors: List<Text>, recorded: Stamp }
+pub ContainerV1 is store.Row
 
 pub fn Container.parent(self) -> Str? { @ancestors.last() }
 
@@ -129,9 +148,14 @@ pub State is saved_state.Stored {
 
     follows_parent = containers.all_changes(before.containers, (_, _, new) => {
       container = new else return true
-      parent_label = container.ancestors.last() else return true
+      parent_label = container.ancestors.last()
+        else return container.sources.is_empty() and container.generation == 0
+
       parent = containers.get(parent_label) else return false
-      container.strain == parent.strain and container.ancestors == parent.ancestors + [parent_label]
+      container.strain == parent.strain
+        and container.sources == [parent_label]
+        and container.generation - 1 == parent.generation
+        and container.ancestors == parent.ancestors + [parent_label]
     })
 
     kept_descent =
@@ -150,7 +174,7 @@ pub State is saved_state.Stored {
     within_limit = containers.all_changes(before.containers, (_, _, new) => {
       container = new else return true
       strain = strains.get(container.strain) else return false
-      container.ancestors.size <= strain.generation_limit
+      container.generation <= strain.generation_limit
     })
 
     kept_generations = tx.keeps_rule("a new container is within its strain's limit", within_limit)

@@ -33,7 +33,8 @@ fn put_container(
   recorded: Stamp = current,
 ) {
   kind: Kind = if ancestors.is_empty() { :plate } else { :jar }
-  state.containers.put(label, Container { strain, kind, ancestors, recorded })
+  (sources, generation) = (ancestors.last_items(1), ancestors.size)
+  state.containers.put(label, Container { strain, kind, sources, generation, ancestors, recorded })
 }
 
 // Returns the name of the first rule that refuses this edit by someone in this role, if any does.
@@ -91,7 +92,15 @@ test "a container has its parent's strain and ancestors" {
 test "only a plate has no parent" {
   kind = each(Kind.all)
   rule: Text? = if kind is :plate { none } else { "only a plate has no parent" }
-  orphan = Container { strain: "oyster", kind, ancestors: [], recorded: current }
+  orphan = Container {
+    strain: "oyster",
+    kind,
+    sources: [],
+    generation: 0,
+    ancestors: [],
+    recorded: current,
+  }
+
   expect broken_rule(grower_role, state => state.containers.put("new", orphan)) == rule
 }
 

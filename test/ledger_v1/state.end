@@ -1,0 +1,2 @@
+
+1937351026 2383 13 2 1652
