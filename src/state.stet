@@ -30,7 +30,7 @@ pub data Container {
   // The labels of the containers that it was seeded from, sorted. A culture has none.
   sources: List<Text>,
   generation: Size,
-  // The labels of everything that it descends from, from the culture's first plate to its parent.
+  // The labels of everything that it descends from, by generation and then by label.
   ancestors: List<Text>,
   recorded: Stamp,
 }
@@ -98,6 +98,54 @@ pub type State {
 
 pub State is store.Tables
 
+// The next three are the rules about a container's place in the family. They share no code with
+// lineage.stet, which works that place out.
+
+// Whether it has the strain of each of its sources, and descends from them, from their ancestors
+// and from nothing else.
+fn State.has_descent_of_sources(self, child: Container) -> Bool {
+  inherits_all = child.sources.all(label => {
+    source = @containers.get(label) else return false
+    source.strain == child.strain
+      and child.ancestors.has(label)
+      and source.ancestors.all(ancestor => child.ancestors.has(ancestor))
+  })
+
+  inherits_all and child.ancestors.all(ancestor => {
+    child.sources.has(ancestor)
+      or child.sources.any(
+        label => @containers.read(label, it => it.ancestors.has(ancestor)) == true
+      )
+  })
+}
+
+// Whether it's one generation past the highest of its sources, or is generation 0 and has none.
+fn State.is_next_generation(self, child: Container) -> Bool {
+  if child.sources.is_empty() { return child.generation == 0 }
+  child.sources.all(label => @generation(label) is some(it) and it < child.generation)
+    and child.sources.any(label => @generation(label) is some(it) and it + 1 == child.generation)
+}
+
+// Whether its sources are by label, and its ancestors by generation and then by label, once each.
+fn State.is_in_order(self, child: Container) -> Bool {
+  is_rising(child.sources, (first, second) => first < second)
+    and is_rising(child.ancestors, (first, second) => {
+      @generation(first) is some(a)
+        and @generation(second) is some(b)
+        and (a < b or (a == b and first < second))
+    })
+}
+
+fn is_rising(labels: [Text], is_before: fn(Text, Text) -> Bool) -> Bool {
+  for i in 1..labels.size {
+    if not is_before(labels[i - 1], labels[i]) { return false }
+  }
+
+  true
+}
+
+fn State.generation(self, label: Str) -> Size? { @containers.read(label, it => it.generation) }
+
 // Whether each container's list of ancestors is what following its parents would give.
 pub spec fn State.is_tree(self) -> Bool {
   every label: Text {
@@ -146,21 +194,37 @@ pub State is saved_state.Stored {
     kept_tree = tx.keeps_rule("a container is never edited or removed", tree_is_fixed)
     proved require kept_tree
 
-    follows_parent = containers.all_changes(before.containers, (_, _, new) => {
-      container = new else return true
-      parent_label = container.ancestors.last()
-        else return container.sources.is_empty() and container.generation == 0
-
-      parent = containers.get(parent_label) else return false
-      container.strain == parent.strain
-        and container.sources == [parent_label]
-        and container.generation - 1 == parent.generation
-        and container.ancestors == parent.ancestors + [parent_label]
-    })
+    // A batch's containers are all alike, and `all_new_values` needn't test each of them.
+    follows_sources = containers.all_new_values(
+      before.containers,
+      it => it,
+      child => before.has_descent_of_sources(child),
+    )
 
     kept_descent =
-      tx.keeps_rule("a container has its parent's strain and ancestors", follows_parent)
+      tx.keeps_rule("a container has its sources' strain and ancestors", follows_sources)
     proved require kept_descent
+
+    is_older = containers.all_new_values(
+      before.containers,
+      it => it,
+      child => before.is_next_generation(child),
+    )
+
+    kept_age = tx.keeps_rule("a container is one generation past its highest source", is_older)
+    proved require kept_age
+
+    in_order =
+      containers.all_new_values(before.containers, it => it, child => before.is_in_order(child))
+
+    kept_order = tx.keeps_rule("sources and ancestors are listed once each, in order", in_order)
+    proved require kept_order
+
+    few_ancestors =
+      containers.all_new_values(before.containers, it => it.ancestors.size, count => count <= 100)
+
+    kept_few = tx.keeps_rule("a container has at most 100 ancestors", few_ancestors)
+    proved require kept_few
 
     // A jar or a block with no parent would have shed its generations and its quarantines.
     starts_on_plate = containers.all_changes(before.containers, (_, _, new) => {
@@ -180,10 +244,13 @@ pub State is saved_state.Stored {
     kept_generations = tx.keeps_rule("a new container is within its strain's limit", within_limit)
     proved require kept_generations
 
-    drawn_clean = containers.all_changes(before.containers, (_, _, new) => {
-      container = new else return true
-      container.ancestors.all(label => before.reports.count_by(it => it.open_on, label) == 0)
-    })
+    drawn_clean = containers.all_new_values(
+      before.containers,
+      it => it.ancestors,
+      ancestors => {
+        ancestors.all(label => before.reports.count_by(it => it.open_on, label) == 0)
+      },
+    )
 
     kept_clean = tx.keeps_rule("nothing is drawn from quarantined material", drawn_clean)
     proved require kept_clean

@@ -77,8 +77,8 @@ test "a new container is within its strain's limit" {
   expect refuses_new([], "unknown") == rule
 }
 
-test "a container has its parent's strain and ancestors" {
-  rule = "a container has its parent's strain and ancestors"
+test "a container has its sources' strain and ancestors" {
+  rule = "a container has its sources' strain and ancestors"
   expect refuses_new(["j1"]) == rule
   expect refuses_new(["nothing"]) == rule
   expect refuses_new(["new"]) == rule
@@ -87,6 +87,86 @@ test "a container has its parent's strain and ancestors" {
     state.strains.put("shiitake", Strain { generation_limit: 9, limit_set: current })
     put_container(edit state, "new", ["p1"], "shiitake")
   }) == rule
+}
+
+// The farm with a clean second plate and its jar, an enoki plate, and room for a third generation.
+fn mixing_farm() -> State {
+  var state = farm()
+  set_limit(edit state, 3, earlier)
+  put_container(edit state, "p2", [], recorded: earlier)
+  put_container(edit state, "a1", ["p2"], recorded: earlier)
+  put_container(edit state, "e1", [], "enoki", earlier)
+  state
+}
+
+// Returns the rule that refuses a new oyster block with this place in the family. It's saved
+// between two good ones, so that a rule has to look at every row of a change.
+fn refuses_mix(
+  sources: [Text],
+  generation: Size,
+  ancestors: [Text],
+  before: State = mixing_farm(),
+) -> Text? {
+  block = Container {
+    strain: "oyster",
+    kind: :block,
+    sources,
+    generation,
+    ancestors,
+    recorded: current,
+  }
+
+  broken_rule(grower_role, before: before, make_edit: state => {
+    put_container(edit state, "new0", ["p1"])
+    state.containers.put("new1", block)
+    put_container(edit state, "new2", ["p1"])
+  })
+}
+
+test "a mix descends from all that its sources do, and from nothing else" {
+  rule = "a container has its sources' strain and ancestors"
+  expect refuses_mix(["a1", "j2"], 3, ["p1", "p2", "a1", "j1", "j2"]) is none
+  expect refuses_mix(["j1", "p1"], 2, ["p1", "j1"]) is none
+  expect refuses_mix(["a1", "j1"], 2, ["p1", "j1"]) == rule
+  expect refuses_mix(["a1", "j1"], 2, ["p1", "a1", "j1"]) == rule
+  expect refuses_mix(["a1", "j1"], 2, ["p1", "p2", "j1"]) == rule
+  expect refuses_mix(["j1", "p1"], 2, ["p1", "p2", "j1"]) == rule
+  expect refuses_mix([], 0, ["p1"]) == rule
+  expect refuses_mix(["j1", "nothing"], 2, ["nothing", "p1", "j1"]) == rule
+  expect refuses_mix(["e1", "j1"], 2, ["e1", "p1", "j1"]) == rule
+}
+
+test "a container is one generation past its highest source" {
+  rule = "a container is one generation past its highest source"
+  for wrong in [0, 1, 3] {
+    expect refuses_mix(["j1", "p2"], Size(wrong), ["p1", "p2", "j1"]) == rule
+  }
+
+  expect refuses_mix([], 1, []) == rule
+}
+
+test "sources and ancestors are listed once each, in order" {
+  rule = "sources and ancestors are listed once each, in order"
+  expect refuses_mix(["j1", "a1"], 2, ["p1", "p2", "a1", "j1"]) == rule
+  expect refuses_mix(["j1", "j1"], 2, ["p1", "j1"]) == rule
+  expect refuses_mix(["a1", "j1"], 2, ["a1", "j1", "p1", "p2"]) == rule
+  expect refuses_mix(["a1", "j1"], 2, ["p2", "p1", "a1", "j1"]) == rule
+  expect refuses_mix(["j1", "p1"], 2, ["p1", "p1", "j1"]) == rule
+}
+
+test "a mix can't get round a limit or a quarantine" {
+  expect refuses_mix(["j2", "p1"], 3, ["p1", "j1", "j2"], farm())
+    == "a new container is within its strain's limit"
+  expect refuses_mix(["held", "j1"], 2, ["moldy", "p1", "held", "j1"])
+    == "nothing is drawn from quarantined material"
+}
+
+test "a container has at most 100 ancestors" {
+  var before = farm()
+  plates = List.filled_by(101, i => "plate{i.zero_pad(3)}")
+  for label in plates { put_container(edit before, label, [], recorded: earlier) }
+  expect refuses_mix(plates[..100], 1, plates[..100], before) is none
+  expect refuses_mix(plates, 1, plates, before) == "a container has at most 100 ancestors"
 }
 
 test "only a plate has no parent" {
