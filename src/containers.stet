@@ -14,13 +14,16 @@ import ./state { Container, database, Kind, Name, stamp, Stamp, State }
 pub fn add_routes(edit router: http.Router<Text>) {
   router.write("POST /cultures", start_culture)
   router.write("POST /transfers", transfer)
+  router.write("POST /batches", record_batch)
   router.read("GET /containers", list)
   router.read("GET /containers/:label", show)
   router.read("GET /containers/:label/descendants", list_descendants)
 }
 
-data ContainerView {
-  label: Text,
+data ContainerView is Json { label: Text, fields: format.Flat<ContainerFields> }
+
+// All that's shown of a container but its label. The containers of a new batch share these.
+data ContainerFields {
   strain: Text,
   kind: Kind,
   generation: Int,
@@ -31,27 +34,27 @@ data ContainerView {
   quarantined: Bool,
 }
 
-ContainerView is Json { writes_null = true }
+ContainerFields is Json { writes_null = true }
 
 // Whether `shown` tells the truth about the container that it names.
 spec fn is_true_view(state: State, shown: ContainerView) -> Bool {
+  fields = shown.fields.value
   state.containers.row(shown.label) is some(container)
-    and shown.strain == container.strain
-    and shown.kind == container.kind
-    and shown.generation == container.generation
-    and shown.parent == container.ancestors.last()
-    and shown.sources == container.sources
-    and shown.ancestors == container.ancestors
-    and shown.recorded == container.recorded
-    and shown.quarantined == any id: Text { is_holding(state, id, shown.label) }
+    and fields.strain == container.strain
+    and fields.kind == container.kind
+    and fields.generation == container.generation
+    and fields.parent == container.ancestors.last()
+    and fields.sources == container.sources
+    and fields.ancestors == container.ancestors
+    and fields.recorded == container.recorded
+    and fields.quarantined == any id: Text { is_holding(state, id, shown.label) }
 }
 
 fn view(state: State, label: Str, container: Container) -> ContainerView {
   claim result.label == label
   claim if state.containers.row(label) == some(container) { is_true_view(state, result) }
 
-  ContainerView {
-    label,
+  fields = ContainerFields {
     strain: container.strain,
     kind: container.kind,
     generation: container.generation,
@@ -61,6 +64,8 @@ fn view(state: State, label: Str, container: Container) -> ContainerView {
     recorded: container.recorded,
     quarantined: quarantine.is_quarantined(state, label),
   }
+
+  ContainerView { label, fields: format.Flat(fields) }
 }
 
 data NewCulture is Json { label: Name, strain: Name }
@@ -84,6 +89,35 @@ fn transfer(grower: Grower, request: Request, new: NewTransfer) -> Response {
     }
 
     Created(view(state, new.label, child)).respond()
+  })
+}
+
+type Sources = List<Name>
+  where 1 <= it.size <= 20 and is_distinct(it), "must be 1 to 20 different names"
+
+type Labels = List<Name>
+  where 1 <= it.size <= 200 and is_distinct(it), "must be 1 to 200 different names"
+
+fn is_distinct(names: [Name]) -> Bool { Set.of(names).size == names.size }
+
+data NewBatch is Json { sources: Sources, labels: Labels, kind: Kind }
+
+data BatchView is Json { labels: List<Text>, shared: format.Flat<ContainerFields> }
+
+fn record_batch(grower: Grower, request: Request, new: NewBatch) -> Response {
+  database.write(request, grower, (state, tx) => {
+    child = lineage.record_batch(
+      edit state,
+      new.sources,
+      new.labels,
+      new.kind,
+      stamp(tx),
+    ) catch refusal {
+      return refusal.respond()
+    }
+
+    Created(BatchView { labels: new.labels, shared: view(state, new.labels[0], child).fields })
+      .respond()
   })
 }
 
@@ -113,7 +147,7 @@ fn details(state: State, label: Str) -> ContainerDetails {
 
   // A grower is never told of a quarantine without its cause, or of a hold on a usable container.
   claim if succeeds {
-    result.container.value.quarantined == not result.held_by.is_empty()
+    result.container.value.fields.value.quarantined == not result.held_by.is_empty()
   }
 
   container = state.containers.get(label) else fail Refusal.unknown_container.to_error()
@@ -160,7 +194,9 @@ fn descendant_page(state: State, label: Str, wanted: Wanted) -> Page<ContainerVi
   claim if succeeds and every found: Text {
     if state.containers.row(found) is some(row) { view(state, found, row) returns _ }
   } {
-    every shown in result.items { is_true_view(state, shown) and shown.ancestors.has(label) }
+    every shown in result.items {
+      is_true_view(state, shown) and shown.fields.value.ancestors.has(label)
+    }
   }
 
   claim never uses store.Iter.limit except [store.Iter.page]

@@ -1,7 +1,10 @@
 // How the family tree grows. Nothing here knows about HTTP.
 import ./quarantine { is_holding }
-import ./refusal { Refusal }
+import ./refusal { BatchRefusal, Refusal }
 import ./state { Container, Kind, Stamp, State }
+
+// With the limit on a container's open reports, this lets its page show every hold.
+const max_ancestors = 100
 
 // Records a plate that descends from nothing on the farm, and so is generation 0.
 pub fn start_culture(edit state: State, label: Str, strain: Str, recorded: Stamp) -> Container {
@@ -50,24 +53,64 @@ pub fn transfer(
     not any id: Text { is_holding(state, id, label) }
   }
 
-  parent = state.containers.get(source) else fail Refusal.unknown_container
-  if state.containers.has(label) { fail Refusal.label_taken }
-  if quarantine.is_quarantined(state, source) { fail Refusal.quarantined }
+  record_batch(edit state, [source], [label], kind, recorded) catch refusal { fail refusal.reason }
+}
 
-  strain = state.strains.get(parent.strain) else panic("a strain is never removed")
-  if parent.generation >= strain.generation_limit { fail Refusal.generation_limit }
+// Records a container under each of `labels`, seeded from all of `sources`, and returns the row
+// that they share.
+pub fn record_batch(
+  edit state: State,
+  sources: [Text],
+  labels: [Text],
+  kind: Kind,
+  recorded: Stamp,
+) -> Container {
+  require not sources.is_empty()
 
+  refuse_any(:unknown_container, sources.filter(it => not state.containers.has(it)))
+  refuse_any(:label_taken, labels.filter(it => state.containers.has(it)))
+
+  strain = stored(state, sources[0]).strain
+  refuse_any(:mixed_strains, sources.filter(it => stored(state, it).strain != strain))
+  refuse_any(:quarantined, sources.filter(it => quarantine.is_quarantined(state, it)))
+
+  limit = (state.strains.get(strain) else panic("a strain is never removed")).generation_limit
+  refuse_any(:generation_limit, sources.filter(it => generation(state, it) >= limit))
+
+  ancestors = ancestors_through(state, sources)
+  if ancestors.size > max_ancestors { refuse_any(:too_many_ancestors, sources) }
+
+  highest = sources.map(it => generation(state, it)).max() else panic("there's a source")
   child = Container {
-    strain: parent.strain,
+    strain,
     kind,
-    sources: [source],
-    generation: parent.generation + 1,
-    ancestors: parent.ancestors + [source],
+    sources: sources.sorted(),
+    generation: highest + 1,
+    ancestors,
     recorded,
   }
 
-  state.containers.insert(label, child)
+  for label in labels { state.containers.insert(label, child) }
   child
+}
+
+fn refuse_any(reason: Refusal, at_fault: [Text]) {
+  if not at_fault.is_empty() { fail BatchRefusal { reason, at_fault } }
+}
+
+// Returns the sources and all of their ancestors, once each, by generation and then by label.
+fn ancestors_through(state: State, sources: [Text]) -> List<Text> {
+  labels = Set.of(sources.flat_map(it => stored(state, it).ancestors + [it])).keys()
+  labels.map(it => (generation(state, it), copy it)).sorted().map(((_, label)) => copy label)
+}
+
+fn stored(state: State, label: Str) -> Container {
+  state.containers.get(label) else panic("a source is on record")
+}
+
+// Unlike `stored`, this doesn't copy the container's ancestors.
+fn generation(state: State, label: Str) -> Size {
+  state.containers.read(label, it => it.generation) else panic("an ancestor is on record")
 }
 
 spec fn can_seed(state: State, label: Str) -> Bool {
