@@ -799,10 +799,10 @@ test "a name that's both a source and a label is either unknown or taken" {
   })
 }
 
-// A plain model, written from SPEC.md. It keeps only each container's parent, and calls nothing of
-// the server's.
+// A plain model, written from SPEC.md and the rules for batches. It keeps only each container's
+// sources, and calls nothing of the server's.
 data ModelStrain { limit: Int, by: Text }
-type Origin = culture(strain: Text) | seeded(parent: Text)
+type Origin = culture(strain: Text) | seeded(sources: List<Text>)
 data ModelContainer { origin: Origin, kind: Text, by: Text }
 data ModelReport { id: Text, container: Text, note: Text, by: Text, cleared_by: Text? = none }
 
@@ -819,25 +819,38 @@ fn Model.container(self, label: Str) -> ModelContainer {
 fn Model.strain(self, label: Str) -> Text {
   match @container(label).origin {
     :culture(strain) => strain
-    :seeded(parent) => @strain(parent)
+    :seeded(sources) => @strain(sources[0])
   }
 }
 
+fn Model.sources(self, label: Str) -> List<Text> {
+  if @container(label).origin is :seeded(sources) { sources.sorted() } else { [] }
+}
+
+fn Model.generation(self, label: Str) -> Int {
+  @sources(label).map(source => @generation(source) + 1).max() else 0
+}
+
+fn Model.descends_from(self, label: Str, ancestor: Str) -> Bool {
+  @sources(label).any(source => source == ancestor or @descends_from(source, ancestor))
+}
+
 fn Model.ancestors(self, label: Str) -> List<Text> {
-  if @container(label).origin is :seeded(parent) { @ancestors(parent) + [parent] } else { [] }
+  by_label = @containers.keys().sorted().filter(it => @descends_from(label, it))
+  by_label.sorted_by(it => @generation(it))
 }
 
 fn Model.descendants(self, label: Str) -> List<Text> {
-  children = @containers.keys().filter(it => @container(it).origin == :seeded(label))
-  children.flat_map(child => @descendants(child) + [child]).sorted()
+  @containers.keys().sorted().filter(it => @descends_from(it, label))
 }
 
 fn Model.held_by(self, label: Str) -> List<ModelReport> {
-  own = @reports.filter(it => it.container == label and it.cleared_by is none)
-  if @container(label).origin is :seeded(parent) { @held_by(parent) + own } else { own }
+  (@ancestors(label) + [label]).flat_map(on => {
+    @reports.filter(it => it.container == on and it.cleared_by is none)
+  })
 }
 
-// Each of the next four makes one request, checks its reply, and follows it in the model.
+// Each of the next five makes one request, checks its reply, and follows it in the model.
 
 fn Model.set_limit(edit self, by: Str, strain: Str, limit: Int) {
   status = set_limit(signed_in(by), strain, limit).status()
@@ -854,17 +867,31 @@ fn Model.add(edit self, label: Str, container: ModelContainer) {
   client = signed_in(container.by)
   reply = match container.origin {
     :culture(strain) => start_culture(label, strain, client)
-    :seeded(parent) => transfer(parent, label, container.kind, client)
+    :seeded(sources) => transfer(sources[0], label, container.kind, client)
   }
 
-  if @refusal(label, container.origin) is some((status, code)) {
-    expect is_refused(reply, status, code)
+  if @refusal([label], container.origin) is some((status, code, _)) {
+    expect is_refused(reply, status, code) and not reply.contains("at_fault")
     return
   }
 
   @containers[label] = container
   expect reply.status() == 201
   @expect_shown(reply, "", label)
+}
+
+fn Model.add_batch(edit self, by: Str, sources: List<Text>, labels: List<Text>, kind: Str) {
+  reply = batch(sources, labels, kind, signed_in(by))
+  if @refusal(labels, :seeded(sources)) is some((status, code, at_fault)) {
+    expect is_batch_refused(reply, status, code, at_fault)
+    return
+  }
+
+  expect reply.status() == 201 and reply.json_at("labels") == json.encode(labels)
+  for label in labels {
+    @containers[label] = ModelContainer { origin: :seeded(sources), kind, by }
+    @expect_fields(reply, "", label)
+  }
 }
 
 fn Model.report(edit self, by: Str, container: Str) {
@@ -888,25 +915,46 @@ fn Model.clear(edit self, by: Str, index: Int) {
 
 fn is_manager(name: Str) -> Bool { name == "mia" or name == "max" }
 
-// Returns the status and the code that a new container is refused with, if it is.
-fn Model.refusal(self, label: Str, origin: Origin) -> (Int, Text)? {
-  if origin is :culture(strain) and not @strains.has(strain) { return (404, "unknown_strain") }
-  if @containers.has(label) { return (409, "label_taken") }
-  :seeded(parent) = origin else return none
-  if not @held_by(parent).is_empty() { return (409, "quarantined") }
+// Returns the status, the code and the names at fault that new containers are refused with, if they
+// are. The model's farm never grows to 100 ancestors.
+fn Model.refusal(self, labels: [Text], origin: Origin) -> (Int, Text, List<Text>)? {
+  if origin is :culture(strain) and not @strains.has(strain) { return (404, "unknown_strain", []) }
+  sources: List<Text> = if origin is :seeded(sent) { sent } else { [] }
+  unknown = sources.filter(it => not @containers.has(it))
+  if not unknown.is_empty() { return (404, "unknown_container", unknown) }
 
-  strain = @strains.get(@strain(parent)) else panic("a container's strain has a limit")
-  if @ancestors(parent).size + 1 > strain.limit { (409, "generation_limit") } else { none }
+  conflicts: List<(Text, List<Text>)> = [
+    ("label_taken", labels.filter(it => @containers.has(it))),
+    ("mixed_strains", sources.filter(it => @strain(it) != @strain(sources[0]))),
+    ("quarantined", sources.filter(it => not @held_by(it).is_empty())),
+    ("generation_limit", sources.filter(it => @generation(it) + 1 > @limit(it))),
+  ]
+
+  for (code, at_fault) in conflicts {
+    if not at_fault.is_empty() { return (409, code, at_fault) }
+  }
+
+  none
+}
+
+fn Model.limit(self, label: Str) -> Int {
+  @strains.get(@strain(label))?.limit else panic("a container's strain has a limit")
 }
 
 // Checks the container whose fields begin with `at` in a reply.
 fn Model.expect_shown(self, reply: Reply, at: Str, label: Str) {
+  expect reply.text_at("{at}label") == label
+  @expect_fields(reply, at, label)
+}
+
+// Checks all of those fields but its label.
+fn Model.expect_fields(self, reply: Reply, at: Str, label: Str) {
   (container, ancestors) = (@container(label), @ancestors(label))
-  expect reply.text_at("{at}label") == label and reply.text_at("{at}strain") == @strain(label)
+  expect reply.text_at("{at}strain") == @strain(label)
   expect reply.text_at("{at}kind") == container.kind
   expect reply.text_at("{at}recorded.by") == container.by
-  expect reply.int_at("{at}generation") == ancestors.size
-  expect reply.json_at("{at}sources") == json.encode(copy ancestors.last_items(1))
+  expect reply.int_at("{at}generation") == @generation(label)
+  expect reply.json_at("{at}sources") == json.encode(@sources(label))
   expect reply.json_at("{at}ancestors") == json.encode(ancestors)
   expect reply.json_at("{at}parent") == (ancestors.last().map(it => json.quote(it)) else "null")
   expect reply.json_at("{at}quarantined") == "{not @held_by(label).is_empty()}"
@@ -974,6 +1022,7 @@ type KindName = plate | jar | block
 type Step =
   | culture(LabelNumber, StrainName)
   | transfer(Pick, LabelNumber, KindName)
+  | batch([Pick; 3], [LabelNumber; 2], KindName)  // without the names that come up twice
   | report(Pick)
   | clear(Pick)
   | set_limit(StrainName, SmallLimit)
@@ -987,8 +1036,13 @@ fn Model.take_step(edit self, by: Str, step: Step) {
     :culture(number, strain) =>
       @add("j{number}", ModelContainer { origin: :culture(strain.name), kind: "plate", by })
     :transfer(pick, number, kind) => {
-      origin = Origin.seeded(labels[pick % labels.size])
+      origin = Origin.seeded([labels[pick % labels.size]])
       @add("j{number}", ModelContainer { origin, kind: kind.name, by })
+    }
+    :batch(picks, numbers, kind) => {
+      choices = labels + ["nothing"]
+      sources = Set.of(picks.map(pick => copy choices[pick % choices.size])).keys()
+      @add_batch(by, sources, Set.of(numbers.map(number => "j{number}")).keys(), kind.name)
     }
     :report(pick) => @report(by, labels[pick % labels.size])
     :clear(pick) => if not @reports.is_empty() { @clear(by, pick % @reports.size) }
@@ -1000,8 +1054,8 @@ fn Model.take_step(edit self, by: Str, step: Step) {
   }
 }
 
-// It starts from the tree of `with_farm`, a second oyster culture, and a shiitake one with a lower
-// limit. Nobody has set a limit for enoki.
+// It starts from the tree of `with_farm`, a second oyster culture, a mix of the two, and a shiitake
+// culture with a lower limit. Nobody has set a limit for enoki.
 test "the server agrees with a plain model of the farm" (steps: Steps) {
   set_time_limit(5m)
   with_server(() => {
@@ -1014,8 +1068,10 @@ test "the server agrees with a plain model of the farm" (steps: Steps) {
 
     seeded = [("p1", "j1"), ("p1", "j2"), ("j1", "j3"), ("j3", "b1"), ("j2", "b2"), ("s1", "s2")]
     for (parent, label) in seeded {
-      model.add(label, ModelContainer { origin: :seeded(parent), kind: "jar", by: "gus" })
+      model.add(label, ModelContainer { origin: :seeded([parent]), kind: "jar", by: "gus" })
     }
+
+    model.add_batch("gus", ["p2", "j2", "j1"], ["a1"], "jar")
 
     for (person, step) in steps {
       model.take_step(person.name, step)
