@@ -1097,6 +1097,40 @@ test "a transfer that races a report is either refused or held by it" {
   })
 }
 
+test "a batch that races a report on one source is either refused whole or held whole" {
+  with_farm(() => {
+    replies = simulate(only: [], () => tasks.map_index(3, i => match i {
+      0 => file_report("j1")
+      1 => batch(["j2", "j3"], ["new0", "new1", "new2"], by: signed_in("gwen"))
+      else => grower().get("/containers/j2/descendants")
+    }))
+
+    none_of_it: List<Text> = ["b2"]
+    all_of_it: List<Text> = ["b2", "new0", "new1", "new2"]
+    seen = column(replies[2], "label")
+    if replies[1].status() == 201 {
+      for label in all_of_it[1..] { expect held_by(label) == [replies[0].text_at("id")] }
+      expect seen == none_of_it or seen == all_of_it
+    } else {
+      expect is_batch_refused(replies[1], 409, "quarantined", ["j3"])
+      expect seen == none_of_it and descendants("j2") == none_of_it
+    }
+  })
+}
+
+test "when two batches race for a label, one is recorded and the other leaves nothing" {
+  with_farm(() => {
+    replies = simulate(only: [], () => {
+      tasks.map_index(2, i => batch(["j1", "j2"], ["new{i}", "both"]))
+    })
+
+    (winner, loser) = if replies[0].status() == 201 { (0, 1) } else { (1, 0) }
+    expect replies[winner].status() == 201
+    expect is_batch_refused(replies[loser], 409, "label_taken", ["both"])
+    expect descendants("j2") == ["b2", "both", "new{winner}"]
+  })
+}
+
 test "when two clearances race each other and a new report, the new report still holds" {
   with_farm(() => {
     id = report("j1")
@@ -1209,6 +1243,28 @@ test "whatever fails, a transfer is saved whole or not at all, and a retry compl
   })
 }
 
+test "whatever fails, a batch is saved whole or not at all, and a retry completes it" {
+  with_farm(() => {
+    expect_safe_writes(
+      201,
+      key => batch(["j3", "j2"], numbered("new{key}-", 40), by: with_key(grower(), key)),
+      key => {
+        saved =
+          whole_column("/containers?limit=200", "label").filter(it => it.starts_with("new{key}"))
+        expect saved.is_empty() or saved == numbered("new{key}-", 40)
+        for ancestor in ["p1", "j1", "j2", "j3"] {
+          expect descendants(ancestor).filter(it => it.starts_with("new{key}")) == saved
+        }
+
+        not saved.is_empty()
+      },
+    )
+
+    _ = report("j2")
+    expect quarantined() == (numbered("new0-", 40) + numbered("new1-", 40) + ["b2", "j2"]).sorted()
+  })
+}
+
 test "whatever fails, an acknowledged culture is kept, and a retry isn't told its label is taken" {
   with_farm(() => {
     expect_safe_writes(
@@ -1280,6 +1336,22 @@ test "a grower can report contamination when there's no room for a transfer" {
   })
 }
 
+test "on a full disk, a grower's batch leaves nothing, and can be sent again under its key" {
+  with_farm(() => {
+    by = with_key(grower(), 0)
+    set_free_space(0)
+    expect batch(["j1", "j2"], ["new0", "new1"], by: by).status() == 507
+    expect descendants("j2") == ["b2"]
+
+    set_free_space(1_000_000_000)
+    kill()
+    start([])
+    expect batch(["j1", "j2"], ["new0", "new1"], by: by).status() == 201
+    expect is_refused(batch(["j1", "j2"], ["new2"], by: by), 409, "key_reused")
+    expect descendants("j2") == ["b2", "new0", "new1"]
+  })
+}
+
 // The store's reserve only takes small changes, and a key is saved with a copy of the reply.
 test "on a full disk, a long report that's refused with its key can be sent without it" {
   with_farm(() => {
@@ -1341,6 +1413,7 @@ fn set_up_customer(name: Str) -> Customer {
   _ = start_culture("{name}-plate", name)
   _ = transfer("{name}-plate", "{name}-jar")
   _ = transfer("{name}-jar", "{name}-block", "block")
+  _ = batch(["{name}-plate", "{name}-jar"], ["{name}-mix"])
   _ = clear(report("{name}-plate"))
   _ = report("{name}-block")
   Customer {
