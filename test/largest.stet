@@ -1,6 +1,7 @@
-// Runs the built server on the most that its limits allow: a line of 100 generations, with 100 open
-// reports on every container, and the longest labels and notes. Then it kills the server, and
-// checks that the last jar is still held by all 10,100 reports, and that the lists miss nothing.
+// Runs the built server on the most that its limits allow: a line of 100 generations, the largest
+// batch from the end of it, 100 open reports on every container of the line, and the longest labels
+// and notes. Then it kills the server, and checks that the last jar is still held by all 10,100
+// reports, that a mixed block is held by its 10,000, and that the lists miss nothing.
 import exec
 import io
 import json { Json }
@@ -15,6 +16,7 @@ const token: Str = "token-of-mia-for-tests"
 
 data Filed is Json { id: Text }
 data Container is Json { label: Text, quarantined: Bool, held_by: List<Filed> = [] }
+data Batch is Json { labels: List<Text>, ancestors: List<Text> }
 data Page<Item: Owned> { items: List<Item>, next: Text? }
 Page<Item: Json> is Json
 
@@ -51,6 +53,20 @@ fn seed_blocks(api: web.Client) -> List<Text> {
   })
 }
 
+// Mixes 20 jars of the line into 200 blocks, which have the most ancestors, and returns their
+// labels.
+fn mix_blocks(api: web.Client) -> List<Text> {
+  sources = List.filled_by(20, i => label(generations - 1 - i))
+  labels = List.filled_by(200, i => label(2000 + i))
+  body = json.object().put("sources", sources).put("labels", labels).put("kind", "block")
+  batch = api.post_json<Batch>("/batches", body.finish())
+  if batch.ancestors != List.filled_by(generations, i => label(i)) {
+    panic("the ancestors are wrong")
+  }
+
+  batch.labels
+}
+
 // Returns a list's items, by following `next` through pages of the largest size.
 fn whole_list<Item: Json + Owned>(api: web.Client, first_page: Url) -> List<Item> {
   var items = List<Item>(), cursor = ""
@@ -79,13 +95,19 @@ fn main() {
   io.save("tokens", "mia 1 {token}\n")
   var server = start()
   grow_line(api)
-  descendants = List.filled_by(generations, i => label(i + 1)) + seed_blocks(api)
+  descendants = List.filled_by(generations, i => label(i + 1)) + seed_blocks(api) + mix_blocks(api)
   ids = report_everything(api)
 
   _ = exec.stop(server, :kill, 0s)
   server = start()
   last = api.get_json<Container>("/containers/{label(generations)}")
   if last.held_by.map(hold => copy hold.id).sorted() != ids.sorted() { panic("a hold is missing") }
+
+  mixed = api.get_json<Container>("/containers/{label(2199)}")
+  if mixed.held_by.map(hold => copy hold.id).sorted()
+      != ids[..generations * reports_on_each].sorted() {
+    panic("a mixed block doesn't have each of its holds once")
+  }
 
   family = whole_list<Container>(api, "/containers/{label(0)}/descendants?limit=200")
   if family.map(it => copy it.label) != descendants { panic("a descendant isn't listed once") }
