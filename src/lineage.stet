@@ -100,6 +100,9 @@ fn refuse_any(reason: Refusal, at_fault: [Text]) {
 
 // Returns the sources and all of their ancestors, once each, by generation and then by label.
 fn ancestors_through(state: State, sources: [Text]) -> List<Text> {
+  // One source's ancestors are in that order already, and it's a later generation than any of them.
+  if sources is [only] { return stored(state, only).ancestors + [only] }
+
   labels = Set.of(sources.flat_map(it => stored(state, it).ancestors + [it])).keys()
   labels.map(it => (generation(state, it), copy it)).sorted().map(((_, label)) => copy label)
 }

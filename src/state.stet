@@ -104,6 +104,11 @@ pub State is store.Tables
 // Whether it has the strain of each of its sources, and descends from them, from their ancestors
 // and from nothing else.
 fn State.has_descent_of_sources(self, child: Container) -> Bool {
+  if child.sources is [label] {
+    source = @containers.get(label) else return false
+    return child.strain == source.strain and child.ancestors == source.ancestors + [label]
+  }
+
   inherits_all = child.sources.all(label => {
     source = @containers.get(label) else return false
     source.strain == child.strain
@@ -128,6 +133,9 @@ fn State.is_next_generation(self, child: Container) -> Bool {
 
 // Whether its sources are by label, and its ancestors by generation and then by label, once each.
 fn State.is_in_order(self, child: Container) -> Bool {
+  // With one source, `has_descent_of_sources` leaves no choice of order.
+  if child.sources.size == 1 { return true }
+
   is_rising(child.sources, (first, second) => first < second)
     and is_rising(child.ancestors, (first, second) => {
       @generation(first) is some(a)

@@ -132,6 +132,7 @@ test "a mix descends from all that its sources do, and from nothing else" {
   expect refuses_mix(["a1", "j1"], 2, ["p1", "p2", "j1"]) == rule
   expect refuses_mix(["j1", "p1"], 2, ["p1", "p2", "j1"]) == rule
   expect refuses_mix([], 0, ["p1"]) == rule
+  expect refuses_mix(["j1"], 2, ["j1", "p1"]) == rule
   expect refuses_mix(["j1", "nothing"], 2, ["nothing", "p1", "j1"]) == rule
   expect refuses_mix(["e1", "j1"], 2, ["e1", "p1", "j1"]) == rule
 }
