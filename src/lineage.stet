@@ -38,7 +38,11 @@ pub fn transfer(
   kind: Kind,
   recorded: Stamp,
 ) -> Container {
-  claim succeeds == (can_seed(old state, source) and not old state.containers.has(label))
+  claim succeeds
+    == (can_seed(old state, source)
+      and old state.containers.row(source) is some(parent)
+      and parent.ancestors.size + 1 <= 100
+      and not old state.containers.has(label))
   claim if succeeds {
     old state.containers.row(source) is some(parent)
       and state.containers.row(label) == some(result)
@@ -65,7 +69,48 @@ pub fn record_batch(
   kind: Kind,
   recorded: Stamp,
 ) -> Container {
-  require not sources.is_empty()
+  require not sources.is_empty(), Set.of(sources).size == sources.size
+  claim succeeds
+    == ((every source in sources { can_seed(old state, source) })
+      and have_one_strain(old state, sources)
+      and (every label in labels { not old state.containers.has(label) })
+      and ancestors_through(old state, sources).size <= 100)
+
+  // It's recorded whole or not at all.
+  claim if fails { identical(state, old state) }
+  claim if succeeds {
+    every label: Text {
+      state.containers.row(label)
+        == if labels.has(label) { some(result) } else { old state.containers.row(label) }
+    }
+  }
+
+  claim if succeeds {
+    result.kind == kind and is_permutation(result.sources, sources)
+  }
+
+  claim if succeeds { (old state).inherits(result) }
+  claim if succeeds { (old state).follows_highest(result) }
+  claim if succeeds and sources.size > 1 { (old state).is_listed_in_order(result) }
+  claim if succeeds {
+    every label in result.ancestors { (old state).reports.count_by(it => it.open_on, label) == 0 }
+  }
+
+  // Mixing never makes material younger, or takes it past its own strain's limit.
+  claim if succeeds {
+    every source in sources {
+      old state.containers.row(source) is some(row)
+        and state.strains.row(row.strain) is some(strain)
+        and row.generation < result.generation <= strain.generation_limit
+    }
+  }
+
+  // Nothing starts out in quarantine, whether by a source or by its label.
+  claim if succeeds and (old state).has_no_stray_report() {
+    every label in labels {
+      not any id: Text { is_holding(state, id, label) }
+    }
+  }
 
   refuse_any(:unknown_container, sources.filter(it => not state.containers.has(it)))
   refuse_any(:label_taken, labels.filter(it => state.containers.has(it)))
@@ -80,15 +125,24 @@ pub fn record_batch(
   ancestors = ancestors_through(state, sources)
   if ancestors.size > max_ancestors { refuse_any(:too_many_ancestors, sources) }
 
-  highest = sources.map(it => generation(state, it)).max() else panic("there's a source")
   child = Container {
     strain,
     kind,
-    sources: sources.sorted(),
-    generation: highest + 1,
+    sources: by_label(sources),
+    generation: highest_generation(state, sources) + 1,
     ancestors,
     recorded,
   }
+
+  prove every source in sources {
+    not any id: Text { is_holding(state, id, source) }
+  }
+
+  proof clean_sources_have_no_reports(state, sources)
+  prove if sources.size == 1 { child.sources[0] == sources[0] }
+  prove state.inherits(child)
+  prove state.follows_highest(child)
+  prove if sources.size > 1 { state.is_listed_in_order(child) }
 
   for label in labels { state.containers.insert(label, child) }
   child
@@ -98,13 +152,59 @@ fn refuse_any(reason: Refusal, at_fault: [Text]) {
   if not at_fault.is_empty() { fail BatchRefusal { reason, at_fault } }
 }
 
+fn by_label(labels: [Text]) -> List<Text> {
+  claim is_permutation(result, labels)
+  claim every label: Text { result.has(label) == labels.has(label) }
+  claim if labels.all_distinct(it => it) {
+    every i in 1..result.size { result[i - 1] < result[i] }
+  }
+
+  labels.sorted()
+}
+
+fn highest_generation(state: State, labels: [Text]) -> Size {
+  claim every label in labels {
+    state.containers.row(label) is some(row) and row.generation <= result
+  }
+
+  claim any label in labels {
+    state.containers.row(label) is some(row) and row.generation == result
+  }
+
+  labels.map(it => generation(state, it)).max() else panic("a batch has a source")
+}
+
 // Returns the sources and all of their ancestors, once each, by generation and then by label.
 fn ancestors_through(state: State, sources: [Text]) -> List<Text> {
+  claim every label: Text { result.has(label) == state.leads_to(label, sources) }
+  claim if sources.size == 1 {
+    state.containers.row(sources[0]) is some(only) and result == only.ancestors + [sources[0]]
+  } else {
+    every i in 1..result.size { state.comes_before(result[i - 1], result[i]) }
+  }
+
   // One source's ancestors are in that order already, and it's a later generation than any of them.
   if sources is [only] { return stored(state, only).ancestors + [only] }
 
-  labels = Set.of(sources.flat_map(it => stored(state, it).ancestors + [it])).keys()
-  labels.map(it => (generation(state, it), copy it)).sorted().map(((_, label)) => copy label)
+  var found = Set<Text>()
+  for done, source in sources {
+    invariant every label: Text { found.has(label) == state.leads_to(label, sources[..done]) }
+
+    found.extend(stored(state, source).ancestors)
+    found.add(source)
+  }
+
+  by_generation(state, found)
+}
+
+fn by_generation(state: State, labels: Set<Text>) -> List<Text> {
+  claim every label: Text { result.has(label) == labels.has(label) }
+  claim every label in result { state.containers.row(label) is not none }
+  claim every i in 1..result.size { state.comes_before(result[i - 1], result[i]) }
+
+  var keys = labels.keys().map(it => (generation(state, it), copy it))
+  keys.sort()
+  keys.map(key => copy key.1)
 }
 
 fn stored(state: State, label: Str) -> Container {
@@ -121,4 +221,20 @@ spec fn can_seed(state: State, label: Str) -> Bool {
     and state.strains.row(container.strain) is some(strain)
     and container.generation + 1 <= strain.generation_limit
     and not any id: Text { is_holding(state, id, label) }
+}
+
+spec fn have_one_strain(state: State, labels: [Text]) -> Bool {
+  every a in labels {
+    every b in labels {
+      state.containers.row(a)?.strain == state.containers.row(b)?.strain
+    }
+  }
+}
+
+// A source that nothing holds has no open report on it or on an ancestor.
+proof fn clean_sources_have_no_reports(state: State, sources: [Text]) {
+  require every source in sources { can_seed(state, source) }
+  claim every label: Text {
+    if state.leads_to(label, sources) { state.reports.count_by(it => it.open_on, label) == 0 }
+  }
 }

@@ -14,7 +14,8 @@ pub spec fn is_holding(state: State, id: Text, label: Text) -> Bool {
     and (report.container == label or container.ancestors.has(report.container))
 }
 
-// Returns the ids of the reports that hold a container, starting with those on its first plate.
+// Returns the ids of the reports that hold a container, in the order of its ancestors, and then
+// its own.
 pub fn holds(state: State, label: Str) -> List<Text> {
   claim every id: Text { result.has(id) == is_holding(state, id, label) }
 
@@ -104,35 +105,52 @@ pub fn clear_report(edit state: State, id: Str, clearance: Clearance) -> Report 
   report
 }
 
-// `is_holding` trusts each container's list of ancestors. The next two proofs say what it comes to
-// in terms of parents, so that a wrong list couldn't hide contamination or spread it.
+// `is_holding` trusts each container's list of ancestors. The next three proofs say what it comes
+// to in terms of sources, so that a wrong list couldn't hide contamination or spread it.
 
-// A container is held by its own open reports and by whatever holds its parent, and by no others.
+// A container is held by its own open reports and by whatever holds any of its sources, and by no
+// others.
 pub proof fn holds_are_inherited(state: State, id: Text, label: Text) {
-  require state.is_tree()
+  require state.is_family()
   claim if state.containers.row(label) is some(container) {
     is_holding(state, id, label)
       == ((state.reports.row(id) is some(report)
           and report.clearance is none
           and report.container == label)
-        or (container.ancestors.last() is some(parent) and is_holding(state, id, parent)))
+        or any source in container.sources { is_holding(state, id, source) })
   }
 }
 
-// Apart from its own container, a report only holds later generations, so never a parent or a
-// sibling.
+// No amount of mixing sheds a hold. Whatever holds a container holds all that's made from it.
+pub proof fn holds_are_never_shed(state: State, id: Text, ancestor: Text, label: Text) {
+  require state.is_family(), is_holding(state, id, ancestor)
+  claim if state.containers.row(label) is some(container) and container.ancestors.has(ancestor) {
+    is_holding(state, id, label)
+  }
+
+  decreases generation_of(state, label)
+
+  container = state.containers.row(label) else return
+  prove every source in container.sources {
+    if state.containers.row(source) is some(row) and row.ancestors.has(ancestor) {
+      is_holding(state, id, source)
+    }
+  } by {
+    holds_are_never_shed(state, id, ancestor, source)
+  }
+
+  holds_are_inherited(state, id, label)
+}
+
+// Apart from its own container, a report only holds later generations, so never one of its sources
+// or the rest of its batch.
 pub proof fn holds_only_reach_down(state: State, id: Text, label: Text) {
-  require state.is_tree(), is_holding(state, id, label)
+  require state.is_family(), is_holding(state, id, label)
   claim state.reports.row(id) is some(report)
     and (report.container == label
       or generation_of(state, report.container) < generation_of(state, label))
-  decreases generation_of(state, label)
-
-  if state.containers.row(label) is some(container) and container.ancestors.last() is some(parent) {
-    if is_holding(state, id, parent) { holds_only_reach_down(state, id, parent) }
-  }
 }
 
 spec fn generation_of(state: State, label: Text) -> Int {
-  state.containers.row(label)?.ancestors.size else 0
+  state.containers.row(label)?.generation else 0
 }
