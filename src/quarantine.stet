@@ -138,8 +138,6 @@ pub proof fn holds_are_never_shed(state: State, id: Text, ancestor: Text, label:
   } by {
     holds_are_never_shed(state, id, ancestor, source)
   }
-
-  holds_are_inherited(state, id, label)
 }
 
 // Apart from its own container, a report only holds later generations, so never one of its sources
