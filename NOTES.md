@@ -44,6 +44,7 @@
 - A batch has no record of its own. Its containers only share their fields.
 - A repeat of a write that was made before containers had `sources` gets its first reply, without
   them.
+- A page of containers ends early once its items, with their `sources`, take about a megabyte.
 - A list isn't a snapshot. An item that joins it while it's being read is only reached if it comes
   after the pages that have been read.
 - A write that was refused is judged afresh when it's retried, even under the same key.

@@ -27,9 +27,13 @@ remove everyone, leave just a blank line in the file, and send the service SIGHU
 | `DATA_THERE` | | Set it to 1 after the first run, and the service won't start if its data is missing |
 | `STET_MEMORY` | the machine's | The most memory that it uses, such as `2G`. The whole ledger is kept there |
 
-When the disk is full, or about three quarters of that memory, a grower's cultures and transfers
-get 507. Reports and managers' writes go on until a small reserve is used up too. A report that has
-an `Idempotency-Key` may be refused sooner, so after a 507, send it again without the key.
+When the disk is full, or about three quarters of that memory, a grower's cultures, transfers and
+batches get 507. Just before memory is that full, a very large batch may get 503, and isn't saved
+either. Reports and managers' small writes go on until a small reserve is used up too. A report that
+has an `Idempotency-Key` may be refused sooner, so after a 507, send it again without the key.
+
+A ledger from before there were batches opens as it is. **Copy its folder first if you may go back,**
+since the older program refuses a ledger that this one has written to.
 
 This sets a limit, grows a plate into a block, and reports the jar in between. The block's page then
 shows that report under `held_by`, until the manager clears it.
@@ -42,6 +46,37 @@ shows that report under `held_by`, until the manager clears it.
     ID=$(as $GROWER /reports --json '{"container": "j1", "note": "green mold"}' | cut -d '"' -f 4)
     as $GROWER /containers/b1
     as $MANAGER /reports/$ID/clear --json '{"reason": "retested clean"}'
+
+## Batches
+A batch records several sources that were mixed, and all the containers that were filled from the
+mix. This goes on from the example above, and pours two jars into three blocks.
+
+    as $GROWER /transfers --json '{"source": "p1", "label": "j2", "kind": "jar"}'
+    as $GROWER /batches --json '{"sources": ["j2", "j1"], "labels": ["b2", "b3", "b4"], "kind": "block"}'
+
+    {"labels":["b2","b3","b4"],"strain":"oyster","kind":"block","generation":2,"parent":"j2",
+     "sources":["j1","j2"],"ancestors":["p1","j1","j2"],"recorded":{…},"quarantined":false}
+
+- It takes 1 to 20 `sources` and 1 to 200 `labels`, with no name twice in one list. It's recorded
+  whole or not at all.
+- The sources must be of one strain. The new containers are one generation past the highest of them.
+- A report on any source, or on any ancestor of one, holds all the new containers. It doesn't spread
+  to the other sources, or from one container to the rest of its batch.
+- Every container shows its `sources` by label, and its `ancestors` through all of them, by
+  generation and then by label. Its `parent` is the last of those ancestors.
+- A container can have up to 100 ancestors, whether a batch or a transfer makes it.
+
+A batch gets the first of these refusals that applies. Its `at_fault` lists the names in the order
+sent. A transfer's refusals have no `at_fault`.
+
+| Refusal | `at_fault` |
+|-|-|
+| 404 `unknown_container` | The sources that aren't on record |
+| 409 `label_taken` | The labels that are in use |
+| 409 `mixed_strains` | The sources whose strain differs from the first source's |
+| 409 `quarantined` | The sources that are held |
+| 409 `generation_limit` | The sources that are at or past the limit |
+| 409 `too_many_ancestors` | All the sources |
 
 ## Late and mistaken entries
 - **A transfer from a quarantined source is refused, even if it was made before the report.** Set
@@ -58,8 +93,9 @@ shows that report under `held_by`, until the manager clears it.
 | `GET /strains` | grower | Lists the strains |
 | `POST /cultures` | grower | Starts a culture of `strain` on a plate called `label`, at generation 0 |
 | `POST /transfers` | grower | Seeds `label` from `source`. Its `kind` is `plate`, `jar` or `block` |
+| `POST /batches` | grower | Seeds each of `labels` from all of `sources`, as containers of one `kind` |
 | `GET /containers` | grower | Lists the containers by label |
-| `GET /containers/:label` | grower | Shows one, with its `ancestors` and the reports that it's `held_by` |
+| `GET /containers/:label` | grower | Shows one, with its `sources`, its `ancestors` and the reports that it's `held_by` |
 | `GET /containers/:label/descendants` | grower | Lists all that descend from it, each with its `parent` |
 | `POST /reports` | grower | Reports `container` as contaminated, with an optional `note` |
 | `GET /reports` | grower | Lists the open reports, newest first, or the others with `?status=cleared` |
@@ -69,6 +105,7 @@ shows that report under `held_by`, until the manager clears it.
 
 - A label or a strain's name is 1 to 64 lower-case letters, digits, `-` or `_`. A note or a reason
   takes up to 1,000 bytes, and a container can have up to 100 open reports of its own.
+- `held_by` is in the order of `ancestors` and then the container's own, oldest first on each.
 - A list is `{"items": […], "next": …}`. Pass `next` as `?cursor=` for the following page. A page
   has 50 items, or up to 200 with `?limit=`. One with very large items may end early, so a list is
   only over when `next` is null.
@@ -79,16 +116,19 @@ shows that report under `held_by`, until the manager clears it.
 - Only a `GET` shows a quarantine as it is now. A repeated write gets its first reply as it was, so
   it can say `"quarantined": false` of a container that's now held.
 - A refusal is `{"error": CODE, "message": …}`. A 404 has `unknown_strain`, `unknown_container` or
-  `unknown_report`. A 409 has `label_taken`, `quarantined`, `generation_limit`, `too_many_reports`
-  or `already_cleared`. Bad input gets 400, a bad token 401, and a grower on a manager's route 403.
+  `unknown_report`. A 409 has `label_taken`, `mixed_strains`, `quarantined`, `generation_limit`,
+  `too_many_ancestors`, `too_many_reports` or `already_cleared`. Bad input gets 400, a bad token
+  401, and a grower on a manager's route 403.
 
 ## What's proved and what's tested
 The proofs take the server library's store and sign-in on trust. They're about calls that return, so
 they don't rule out a request that panics and gets 500.
 
 **Proved of every route, and also checked before each change is saved** (src/state.stet):
-- A new container has its parent's strain, is one generation past it, and is within the limit that
-  the strain has at the time. Only a plate can have no parent.
+- A new container has the strain of each of its sources, is one generation past the highest, and is
+  within the limit that the strain has at the time. Only a plate can have no parent.
+- Its ancestors are its sources and their ancestors, and nothing else, and there are at most 100.
+  They and its sources are listed once each, in order.
 - Nothing is drawn from a container that has an open report on it or on an ancestor.
 - Only a manager sets a limit or clears a report.
 - No container is edited or removed. No report is removed, or changed except by being cleared once.
@@ -103,15 +143,22 @@ nothing more, or that it accepts anything at all.
 signed-in caller.
 
 **Proved of the functions that the routes call** (src/lineage.stet and src/quarantine.stet):
-- A transfer is accepted exactly when its source exists, nothing holds the source, the limit allows
-  another generation and the label is free. A culture is accepted exactly when its strain exists and
-  its label is free. Neither starts out in quarantine.
+- A batch is accepted exactly when its sources exist and are of one strain, nothing holds any of
+  them, the limit allows each another generation, they come to at most 100 ancestors and its labels
+  are free. So is a transfer, with its one source and label. A culture is accepted exactly when its
+  strain exists and its label is free. None of them starts out in quarantine.
+- A batch that's accepted gives every one of its labels the same row, with the sources that it was
+  given, and changes no other container. One that's refused changes nothing.
 - A report is accepted exactly when its container exists and has fewer than 100 open reports of its
   own, and a clearance exactly when its report is open.
-- A container is held by its own open reports and by whatever holds its parent, and by no others. So
-  a report reaches every descendant, and never a parent or a sibling.
+- A container is held by its own open reports and by whatever holds any of its sources, and by no
+  others. So a report reaches every descendant by any path, and never an ancestor, the rest of its
+  container's batch, or anything else that doesn't descend from that container.
 - Filing or clearing a report leaves every other report's holds as they were. A cleared report holds
   nothing.
+
+What's proved about inherited holds and the order of ancestors is of a ledger that started out empty
+under these rules. That an older ledger is upgraded to such a one is only tested.
 
 **Proved of the replies about containers,** up to where they're turned into JSON
 (src/containers.stet):
@@ -131,7 +178,8 @@ That doesn't say that a list asks the store for the right rows and keeps each on
 store's pages miss none.
 
 **Only tested:**
-- That the routes accept a valid request, pass on what was sent, and give the right refusal.
+- That the routes accept a valid request, pass on what was sent, and give the right refusal, with
+  the right `at_fault`.
 - That a request to clear one report clears no other. The proof is of the function that it calls.
 - The JSON itself, the replies to writes, and the replies about strains and reports.
 - The order of `held_by`, and that no hold is in it twice.
@@ -139,7 +187,7 @@ store's pages miss none.
 - Tokens, which roles count as a manager's, and that an entry's name and time are those of its HTTP
   request.
 - Retries and simultaneous requests, and that each kind of write survives a crash, a power loss or a
-  failing disk once it's acknowledged.
+  failing disk once it's acknowledged. That a crash never leaves part of a batch.
 - That a report can be filed on a full disk.
 
 The tests compare the whole server with a plain model of several strains, cultures and people, and
