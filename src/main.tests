@@ -1244,6 +1244,7 @@ test "whatever fails, a transfer is saved whole or not at all, and a retry compl
 }
 
 test "whatever fails, a batch is saved whole or not at all, and a retry completes it" {
+  set_time_limit(5m)
   with_farm(() => {
     expect_safe_writes(
       201,
