@@ -1,5 +1,14 @@
 # Notes
 
+## Open questions
+- **May a grower's move lift a quarantine?** The ticket for moves lets whoever filed a report move
+  it, and that clears the old report. But SPEC.md and rule 6 say that only a manager lifts a
+  quarantine, and the ticket doesn't say that this changes. So the rule is kept: a grower's move
+  that would take any container out of quarantine gets 403 `lifts_quarantine`, and changes nothing.
+  That includes the ticket's own story, `j12` for `j21`, which takes a manager unless another report
+  holds `j12`. If growers may do that themselves, they can free any container that only their own
+  reports hold, and SPEC.md and rule 6 have to say so.
+
 ## Rules that must always hold
 1. A transfer or a batch makes containers of its sources' one strain, one generation past the
    highest of theirs, and none passes its strain's limit.
@@ -22,6 +31,9 @@
 13. Mixing never makes material younger or cleaner: it can't get round a generation limit or a
     quarantine.
 14. No container has more than 100 ancestors.
+15. A move never clears the old report without filing the new one, even if it's refused or the
+    server crashes.
+16. A move changes no report but those two.
 
 ## Other rules
 - The service keeps one farm's ledger, and everyone with a token sees all of it.
@@ -38,12 +50,19 @@
   the wider report.
 - A clearance is final. To hold a container again, file a new report.
 - A manager may clear a report that they filed themselves.
+- A grower may move their own report if its container stays in quarantine, because the report goes
+  to one of its ancestors or another report holds it. `lifts_quarantine` is the last of a move's
+  refusals, so it's only given to a move that a manager could make.
+- A moved report belongs to whoever moved it. Once a manager has moved a grower's report, that
+  grower can't move the new one.
+- A manager may clear a report with a reason such as `moved to j21`, and that files nothing. Only
+  `moved_from` shows that there was a move.
 - A transfer is refused for the same reasons as a batch of one, and in the same order.
 - A name that's both a source and a label of one batch isn't bad input. It gets `unknown_container`
   if it's not on record, and otherwise `label_taken`.
 - A batch has no record of its own. Its containers only share their fields.
-- A repeat of a write that was made before containers had `sources` gets its first reply, without
-  them.
+- A repeat of a write that was made before containers had `sources`, or before reports had
+  `moved_from`, gets its first reply, without them.
 - A page of containers ends early once its items, with their `sources`, take about a megabyte.
 - A list isn't a snapshot. An item that joins it while it's being read is only reached if it comes
   after the pages that have been read.
