@@ -383,14 +383,19 @@ test "each entry says who made it and when, whatever is entered later" {
   })
 }
 
+// Starts the server on the files of a data folder.
+fn with_ledger(ledger: [(Str, [u8])], scene: fn()) {
+  var files: List<(Str, [u8])> = [("tokens", staff_list.bytes)]
+  paths = ledger.map(((name, _)) => "old/{name}")
+  for i, (_, contents) in ledger { files.push((paths[i], contents)) }
+  scenarios.run(main, settings: ["DATA=old", "DATA_THERE=1"], files: files, scene)
+}
+
 // The last release before batches saved this. It's the farm of `with_farm`, with a report on j3.
 const ledger_v1 = embed "../test/ledger_v1/"
 
 test "a ledger from before batches opens, and its containers gain their sources" {
-  var files: List<(Str, [u8])> = [("tokens", staff_list.bytes)]
-  paths = ledger_v1.map(((name, _)) => "old/{name}")
-  for i, (_, contents) in ledger_v1 { files.push((paths[i], contents)) }
-  scenarios.run(main, settings: ["DATA=old", "DATA_THERE=1"], files: files, () => {
+  with_ledger(ledger_v1, () => {
     expect transfer("b2", "new").json_at("ancestors") == `["p1","j2","b2"]`
     kill()
     start([])
@@ -409,6 +414,36 @@ test "a ledger from before batches opens, and its containers gain their sources"
     expect column(grower().get("/containers/j1/descendants"), "label") == ["b1", "j3"]
     expect is_refused(transfer("j3", "newer"), 409, "quarantined")
     expect is_refused(transfer("new", "newer"), 409, "generation_limit")
+  })
+}
+
+// The last release before moves saved this. The jars j1 and j2 of the plate p1 were mixed into b1.
+// Gus has reported both jars, and the report on j2 has been cleared.
+const ledger_v2 = embed "../test/ledger_v2/"
+
+test "a ledger from before moves opens, and its reports weren't moved from anywhere" {
+  with_ledger(ledger_v2, () => {
+    expect grower().get("/reports").json_at("items")
+      == `[{"id":"066461e309a3a8a564e4f1b7010c55f4","container":"j1","note":"green mold",`
+        + `"filed":{"by":"gus","at":"2027-01-06T07:44:03.929Z"},"clearance":null,`
+        + `"moved_from":null}]`
+    expect grower().get("/reports?status=cleared").json_at("items")
+      == `[{"id":"066461e30970e0884151314732fca9f8","container":"j2","note":"wet spot",`
+        + `"filed":{"by":"gus","at":"2027-01-06T07:44:03.916Z"},"clearance":{"reason":`
+        + `"retested clean","recorded":{"by":"mia","at":"2027-01-06T07:44:03.923Z"}},`
+        + `"moved_from":null}]`
+    expect held_by("b1") == ["066461e309a3a8a564e4f1b7010c55f4"]
+  })
+}
+
+test "a report that was filed afresh has a moved_from of null, but not as a hold" {
+  with_farm(() => {
+    filed = file_report("j1")
+    id = filed.text_at("id")
+    expect not grower().get("/containers/j1").contains("moved_from")
+    for reply in [filed, grower().get("/reports/{id}"), clear(id)] {
+      expect reply.json_at("moved_from") == "null"
+    }
   })
 }
 

@@ -16,7 +16,15 @@ pub fn add_routes(edit router: http.Router<Text>) {
   router.write("POST /reports/:id/clear", clear_report)
 }
 
-data ReportView { id: Text, container: Text, note: Text, filed: Stamp, clearance: Clearance? }
+data ReportView {
+  id: Text,
+  container: Text,
+  note: Text,
+  filed: Stamp,
+  clearance: Clearance?,
+  moved_from: Text?,
+}
+
 ReportView is Json { writes_null = true }
 
 fn view(id: Str, report: Report) -> ReportView {
@@ -26,6 +34,7 @@ fn view(id: Str, report: Report) -> ReportView {
     note: report.note,
     filed: report.filed,
     clearance: report.clearance,
+    moved_from: report.moved_from,
   }
 }
 

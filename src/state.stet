@@ -75,7 +75,14 @@ pub data Clearance { reason: Note, recorded: Stamp }
 
 // A report of contamination. A quarantine isn't stored, but is worked out from the open reports
 // (quarantine.stet), so there's no flag that could fall out of step with them.
-pub data Report { container: Text, note: Note, filed: Stamp, clearance: Clearance? = none }
+pub data Report {
+  container: Text,
+  note: Note,
+  filed: Stamp,
+  clearance: Clearance? = none,
+  // The id of the report that this one took the place of, if it was filed by a move.
+  moved_from: Text? = none,
+}
 
 pub fn Report.is_open(self) -> Bool { @clearance is none }
 
