@@ -271,6 +271,25 @@ pub proof fn descendants_are_indexed(state: State, ancestor: Text, label: Text) 
   }
 }
 
+// The next two are for the rules about moves. They share no code with quarantine.stet.
+
+// Whether the report `from` was open, and has been cleared in favor of `new`, which takes its note
+// to another container.
+fn State.has_replaced(self, before: State, from: Str, new: Report) -> Bool {
+  was = before.reports.get(from) else return false
+  clearance = @reports.get(from)?.clearance else return false
+  was.is_open()
+    and clearance.reason == "moved to {new.container}"
+    and was.note == new.note
+    and was.container != new.container
+}
+
+// Whether there's an open report on the container or on one of its ancestors.
+fn State.is_held(self, label: Str) -> Bool {
+  container = @containers.get(label) else return false
+  (container.ancestors + [label]).any(on => @reports.count_by(it => it.open_on, on) > 0)
+}
+
 pub const database = saved_state.Database<State>.new()
 
 pub State is saved_state.Stored {
@@ -355,11 +374,39 @@ pub State is saved_state.Stored {
     only_cleared = reports.all_changes(before.reports, (_, old_report, new_report) => {
       report = new_report else return false
       was = old_report else return report.is_open()
-      tx.role >= manager_role and was == Report { ..report, clearance: none }
+      was == Report { ..report, clearance: none }
     })
 
-    kept_reports = tx.keeps_rule("a report only changes when a manager clears it", only_cleared)
+    kept_reports = tx.keeps_rule("a report only changes by being cleared once", only_cleared)
     proved require kept_reports
+
+    moves_are_whole = reports.all_changes(before.reports, (id, old_report, new_report) => {
+      report = new_report else return true
+      from = report.moved_from else return true
+      old_report is not none
+        or (after.has_replaced(before, from, report)
+          and reports.all_changes(before.reports, (other, _, _) => other == id or other == from))
+    })
+
+    kept_moves = tx.keeps_rule("a move replaces one open report, and no other", moves_are_whole)
+    proved require kept_moves
+
+    growers_only_move = tx.role >= manager_role
+      or reports.all_changes(before.reports, (id, old_report, _) => {
+        was = old_report else return true
+        was.filed.by == tx.user_id
+          and not reports.all_changes(before.reports, (_, _, new) => new?.moved_from != id)
+      })
+
+    kept_own = tx.keeps_rule("a grower only clears their own report, to move it", growers_only_move)
+    proved require kept_own
+
+    // While the report's own container is held, so is all that descends from it.
+    managers_lift = tx.role >= manager_role
+      or reports.all_old_rows(before.reports, was => after.is_held(was.container))
+
+    kept_held = tx.keeps_rule("only a manager lifts a quarantine", managers_lift)
+    proved require kept_held
 
     // Otherwise the report would hold whichever container took that label later.
     on_record =

@@ -201,8 +201,8 @@ test "a report is about a container that's on record" {
   expect broken_rule(manager_role, state => put_report(edit state, "nothing")) == rule
 }
 
-test "a report is never moved or removed" {
-  rule = "a report only changes when a manager clears it"
+test "a report is never removed, or given another container" {
+  rule = "a report only changes by being cleared once"
   expect broken_rule(manager_role, state => state.reports.remove("r1")) == rule
   expect broken_rule(manager_role, state => {
     _ = state.reports.update("r1", report => { report.container = "held" })
@@ -215,15 +215,16 @@ fn clear(edit state: State, id: Str, note: Note = "", recorded: Stamp = current)
 }
 
 test "only a manager clears a report, and changes nothing else in it" {
-  rule = "a report only changes when a manager clears it"
+  rule = "a report only changes by being cleared once"
   expect broken_rule(manager_role, state => clear(edit state, "r1")) is none
-  expect broken_rule(grower_role, state => clear(edit state, "r1")) == rule
+  expect broken_rule(grower_role, state => clear(edit state, "r1"))
+    == "a grower only clears their own report, to move it"
   expect broken_rule(manager_role, state => clear(edit state, "r1", "rewritten")) == rule
   expect broken_rule(manager_role, state => clear(edit state, "never-open")) == rule
 }
 
 test "a clearance is never undone or replaced" {
-  rule = "a report only changes when a manager clears it"
+  rule = "a report only changes by being cleared once"
   var before = farm()
   clear(edit before, "r1", recorded: earlier)
   replacement: Clearance? = each(none, Clearance { reason: "rewritten", recorded: current })
@@ -232,6 +233,89 @@ test "a clearance is never undone or replaced" {
   })
 
   expect broken == rule
+}
+
+// The farm, where the caller has filed the report "own" on j1.
+fn reported_farm() -> State {
+  var state = farm()
+  filed = Stamp { ..earlier, by: current.by }
+  state.reports.put("own", Report { container: "j1", note: "mold", filed })
+  state
+}
+
+// The two halves of a move.
+
+fn file_moved(edit state: State, from: Str, to: Str, note: Note = "mold", id: Str = "new") {
+  state.reports.put(id, Report { container: to, note, filed: current, moved_from: from })
+}
+
+fn clear_moved(edit state: State, id: Str, to: Str) {
+  clearance = Clearance { reason: Note("moved to {to}"), recorded: current }
+  _ = state.reports.update(id, report => { report.clearance = clearance })
+}
+
+fn move(edit state: State, id: Str, to: Str, note: Note = "mold") {
+  file_moved(edit state, id, to, note)
+  clear_moved(edit state, id, to)
+}
+
+test "a move replaces one open report, and no other" {
+  rule = "a move replaces one open report, and no other"
+  before = reported_farm()
+  expect broken_rule(manager_role, state => move(edit state, "own", "j2"), before) is none
+  expect broken_rule(manager_role, state => file_moved(edit state, "own", "j2"), before) == rule
+  expect broken_rule(manager_role, state => move(edit state, "nothing", "j2"), before) == rule
+  expect broken_rule(manager_role, state => move(edit state, "own", "j1"), before) == rule
+  expect broken_rule(manager_role, state => move(edit state, "own", "j2", "other"), before) == rule
+
+  fault = each(0..4)
+  broken = broken_rule(manager_role, before: before, make_edit: state => {
+    move(edit state, "own", "j2")
+    match fault {
+      0 => clear_moved(edit state, "own", "p1")
+      1 => clear(edit state, "r1")
+      2 => file_moved(edit state, "own", "j2", id: "twice")
+      else => state.reports.put("extra", Report { container: "j2", note: "", filed: current })
+    }
+  })
+
+  expect broken == rule
+}
+
+test "a cleared report isn't moved, and a report's moved_from never changes" {
+  var before = reported_farm()
+  move(edit before, "own", "j2")
+  expect broken_rule(manager_role, state => file_moved(edit state, "own", "j2", id: "x"), before)
+    == "a move replaces one open report, and no other"
+  broken = broken_rule(manager_role, before: before, make_edit: state => {
+    _ = state.reports.update("new", report => { report.moved_from = none })
+  })
+
+  expect broken == "a report only changes by being cleared once"
+}
+
+test "a grower only clears their own report, to move it" {
+  rule = "a grower only clears their own report, to move it"
+  before = reported_farm()
+  expect broken_rule(grower_role, state => move(edit state, "own", "p1"), before) is none
+  expect broken_rule(grower_role, state => move(edit state, "r1", "p1", ""), before) == rule
+  broken = broken_rule(grower_role, before: before, make_edit: state => {
+    put_report(edit state, "p1")
+    clear_moved(edit state, "own", "p1")
+  })
+
+  expect broken == rule
+}
+
+test "only a manager lifts a quarantine" {
+  to = each("j2", "held")
+  var before = reported_farm()
+  expect broken_rule(manager_role, state => move(edit state, "own", to), before) is none
+  expect broken_rule(grower_role, state => move(edit state, "own", to), before)
+    == "only a manager lifts a quarantine"
+
+  before.reports.put("other", Report { container: each("j1", "p1"), note: "", filed: earlier })
+  expect broken_rule(grower_role, state => move(edit state, "own", to), before) is none
 }
 
 test "nothing is saved in someone else's name, or at another time" {
