@@ -834,6 +834,194 @@ test "a name that's both a source and a label is either unknown or taken" {
   })
 }
 
+fn move(id: Str, to: Str, by: TestClient = manager()) -> Reply {
+  by.post("/reports/{id}/move", json.object().put("container", to).finish())
+}
+
+fn open_ids() -> List<Text> { whole_column("/reports?limit=200", "id") }
+fn cleared_ids() -> List<Text> { whole_column("/reports?status=cleared&limit=200", "id") }
+
+// The pages of both lists of reports.
+fn report_lists() -> List<Text> {
+  (pages("/reports?") + pages("/reports?status=cleared")).map(page => copy page.body)
+}
+
+// p ─┬─ j12 ── a      The block m is mixed from both jars.
+//    └─ j21 ── b
+fn with_twin_jars(scene: fn()) {
+  with_server(() => {
+    expect set_limit(manager(), "oyster", 4).status() == 201 and start_culture("p").status() == 201
+    for jar in ["j12", "j21"] { expect transfer("p", jar).status() == 201 }
+    for (jar, block) in [("j12", "a"), ("j21", "b")] {
+      expect transfer(jar, block, "block").status() == 201
+    }
+
+    expect batch(["j12", "j21"], ["m"]).status() == 201
+    scene()
+  })
+}
+
+test "a report is moved in one step, and its holds, both lists and a restart follow it" {
+  with_twin_jars(() => {
+    (r1, r2) = move_to_other_jar()
+    refuse_bad_moves(r1, r2)
+    r5 = move_own_report(r3: move_again_under_key(r2))
+
+    for _ in 0..100 { _ = report("j12") }
+    expect is_refused(move(r5, "j12"), 409, "too_many_reports")
+    expect open_ids().has(r5) and held_by("b") == [r5]
+
+    before = report_lists() + every_page()
+    kill()
+    start([])
+    expect report_lists() + every_page() == before
+  })
+}
+
+// Returns the ids of the old report and the new one.
+fn move_to_other_jar() -> (Text, Text) {
+  filed = file_report("j12", "green mold")
+  r1 = filed.text_at("id")
+  expect filed.json_at("moved_from") == "null"
+
+  wait(1h)
+  sent = checkpoint().at
+  moved = move(r1, "j21")
+  r2 = moved.text_at("id")
+  expect moved.status() == 201 and r2 != r1 and grower().get("/reports/{r2}").body == moved.body
+  expect moved.text_at("container") == "j21" and moved.text_at("note") == "green mold"
+  expect moved.text_at("moved_from") == r1 and moved.json_at("clearance") == "null"
+  expect moved.text_at("filed.by") == "mia"
+  expect sent <= time_at(moved, "filed.at").ms() <= checkpoint().at
+
+  cleared = grower().get("/reports/{r1}")
+  for field in ["container", "note", "filed", "moved_from"] {
+    expect cleared.json_at(field) == filed.json_at(field)
+  }
+
+  expect cleared.text_at("clearance.reason") == "moved to j21"
+  expect cleared.json_at("clearance.recorded") == moved.json_at("filed")
+  expect quarantined() == ["b", "j21", "m"]
+  expect grower().get("/containers/m").json_at("held_by")
+    == `[{"id":"` + r2 + `","container":"j21","filed":` + moved.json_at("filed") + `}]`
+  expect open_ids() == [r2] and cleared_ids() == [r1]
+  (r1, r2)
+}
+
+fn refuse_bad_moves(r1: Str, r2: Str) {
+  before = report_lists()
+  expect is_refused(move("nope", "zz"), 404, "unknown_report")
+  expect is_refused(move(r1, "zz"), 409, "already_cleared")
+  expect is_refused(move(r2, "zz"), 404, "unknown_container")
+  expect is_refused(move(r2, "j21"), 409, "same_container")
+  expect move(r2, "J12").status() == 400
+  expect report_lists() == before
+}
+
+// Returns the id of the grower's report on b.
+fn move_again_under_key(r2: Str) -> Text {
+  r3 = report("b")
+  by = manager().with_header("idempotency-key", "k")
+  moved = move(r2, "a", by)
+  expect moved.status() == 201
+  expect moved.text_at("moved_from") == r2 and moved.text_at("note") == "green mold"
+
+  again = move(r2, "a", by)
+  expect again.status() == 201 and again.body == moved.body
+  expect quarantined() == ["a", "b"] and held_by("b") == [r3]
+  expect open_ids() == [moved.text_at("id"), r3]
+  r3
+}
+
+// Returns the new report's id.
+fn move_own_report(r3: Str) -> Text {
+  expect is_refused(move(r3, "j21", signed_in("gwen")), 403, "forbidden")
+  expect is_refused(move(r3, "zz", grower()), 404, "unknown_container")
+  moved = move(r3, "j21", grower())
+  expect moved.status() == 201 and moved.text_at("filed.by") == "gus"
+  expect quarantined() == ["a", "b", "j21", "m"] and held_by("b") == [moved.text_at("id")]
+  moved.text_at("id")
+}
+
+test "a move gets the first refusal that applies" {
+  with_twin_jars(() => {
+    (cleared, on_a) = (report("a"), report("a"))
+    expect clear(cleared).status() == 200
+    full = List.filled_by(100, _ => report("j21"))
+    before = report_lists()
+
+    expect move("nope", "J12").status() == 400
+    expect move(on_a, "p", anonymous()).status() == 401
+    expect is_refused(move("nope", "zz", grower()), 404, "unknown_report")
+    expect is_refused(move(cleared, "zz", signed_in("gwen")), 403, "forbidden")
+    expect is_refused(move(cleared, "a", grower()), 409, "already_cleared")
+    expect is_refused(move(full[0], "j21", grower()), 409, "same_container")
+    expect is_refused(move(on_a, "j21", grower()), 409, "too_many_reports")
+    expect report_lists() == before
+
+    // A move makes room on the container that it leaves.
+    expect move(full[0], "b").status() == 201 and move(on_a, "j21").status() == 201
+    expect held_by("j21").size == 100
+  })
+}
+
+test "a grower's move never lifts a quarantine, whether it goes sideways or down" {
+  to = each("j21", "b", "a", "m")
+  with_twin_jars(() => {
+    // Neither a cleared report nor one further down would keep j12 held.
+    expect clear(report("j12")).status() == 200
+    (id, _) = (report("j12"), report("a"))
+    before = report_lists() + every_page()
+    expect is_refused(move(id, to, grower()), 403, "lifts_quarantine")
+    expect report_lists() + every_page() == before
+    expect is_refused(transfer("j12", "new"), 409, "quarantined")
+
+    expect move(id, to, signed_in("max")).status() == 201
+    expect transfer("j12", "new").status() == 201
+  })
+}
+
+test "a grower moves a report off a container that another report holds, but not the last one" {
+  other_on = each("j12", "p")
+  with_twin_jars(() => {
+    (id, other) = (report("j12"), report(other_on))
+    moved = move(id, "j21", grower())
+    expect moved.status() == 201 and held_by("j12") == [other]
+    expect held_by("b").has(moved.text_at("id"))
+    expect is_refused(move(other, "j21", grower()), 403, "lifts_quarantine")
+  })
+}
+
+test "a grower can't free a container by moving its report up and then away" {
+  with_twin_jars(() => {
+    on_jar = move(report("m"), "j12", grower()).text_at("id")
+    on_plate = move(on_jar, "p", grower()).text_at("id")
+    expect is_refused(move(on_plate, "j21", grower()), 403, "lifts_quarantine")
+    expect held_by("m") == [on_plate]
+  })
+}
+
+test "a moved report belongs to whoever moved it, and is cleared like any other" {
+  with_twin_jars(() => {
+    first = report("a")
+    second = move(first, "b").text_at("id")
+    expect is_refused(move(second, "j21", grower()), 403, "forbidden")
+    expect clear(second).text_at("moved_from") == first and quarantined().is_empty()
+  })
+}
+
+test "a report from before moves can be moved by the grower who filed it" {
+  with_ledger(ledger_v2, () => {
+    id = copy held_by("j1")[0]
+    moved = move(id, "p1", grower())
+    expect moved.status() == 201 and moved.text_at("note") == "green mold"
+    kill()
+    start([])
+    expect held_by("j2") == [moved.text_at("id")]
+    expect column(grower().get("/reports"), "moved_from") == [id]
+  })
+}
+
 // A plain model, written from SPEC.md and the rules for batches. It keeps only each container's
 // sources, and calls nothing of the server's.
 data ModelStrain { limit: Int, by: Text }
@@ -1451,6 +1639,7 @@ fn set_up_customer(name: Str) -> Customer {
   _ = transfer("{name}-jar", "{name}-block", "block")
   _ = batch(["{name}-plate", "{name}-jar"], ["{name}-mix"])
   _ = clear(report("{name}-plate"))
+  _ = move(report("{name}-mix"), "{name}-block")
   _ = report("{name}-block")
   Customer {
     people: [manager(), grower()],

@@ -1,6 +1,6 @@
 // Which reports hold which containers. Nothing here knows about HTTP.
 import ./refusal { Refusal }
-import ./state { Clearance, Report, State }
+import ./state { Clearance, Name, Note, Report, Stamp, State }
 
 // The most open reports on one container. It keeps the list of a container's holds small enough to
 // send whole.
@@ -77,9 +77,13 @@ pub fn file_report(edit state: State, id: Str, report: Report) {
     }
   }
 
-  if not state.containers.has(report.container) { fail Refusal.unknown_container }
-  if open_count(state, report.container) >= max_open_reports { fail Refusal.too_many_reports }
+  check_reportable(state, report.container)
   state.reports.insert(id, report)
+}
+
+fn check_reportable(state: State, label: Str) {
+  if not state.containers.has(label) { fail Refusal.unknown_container }
+  if open_count(state, label) >= max_open_reports { fail Refusal.too_many_reports }
 }
 
 // Marks an open report as cleared, and returns it.
@@ -103,6 +107,36 @@ pub fn clear_report(edit state: State, id: Str, clearance: Clearance) -> Report 
   report.clearance = clearance
   state.reports.put(id, report)
   report
+}
+
+// Who is moving a report, and when.
+pub data Mover { stamp: Stamp, is_manager: Bool }
+
+// Clears the report `id`, files its note on the container `to` under `new_id`, which isn't in use,
+// and returns the new report.
+pub fn move_report(edit state: State, id: Str, new_id: Str, to: Name, mover: Mover) -> Report {
+  was = state.reports.get(id) else fail Refusal.unknown_report
+  if not mover.is_manager and was.filed.by != mover.stamp.by { fail Refusal.not_own_report }
+  if not was.is_open() { fail Refusal.already_cleared }
+
+  // A report's own container is on record, so this never hides an `unknown_container`.
+  if was.container == to { fail Refusal.same_container }
+  check_reportable(state, to)
+  if not mover.is_manager and not stays_held(state, was.container, id, to) {
+    fail Refusal.lifts_quarantine
+  }
+
+  moved = Report { container: to, note: was.note, filed: mover.stamp, moved_from: id }
+  file_report(edit state, new_id, moved)
+  _ = clear_report(edit state, id, Clearance { reason: "moved to {to}", recorded: mover.stamp })
+  moved
+}
+
+// Whether a container would still be in quarantine if its report `id` were moved to `to`. If so,
+// all of its descendants would be too.
+fn stays_held(state: State, label: Str, id: Str, to: Str) -> Bool {
+  state.containers.read(label, it => it.ancestors.has(to)) == true
+    or holds(state, label).any(other => other != id)
 }
 
 // `is_holding` trusts each container's list of ancestors. The next three proofs say what it comes

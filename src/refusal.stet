@@ -14,8 +14,12 @@ pub type Refusal =
   | unknown_report
   | too_many_reports
   | already_cleared
+  | not_own_report
+  | same_container
+  | lifts_quarantine
 
-// The case's name is the code that the client gets.
+// The case's name is the code that the client gets, but someone else's report is just `forbidden`,
+// as a manager's route is.
 pub fn Refusal.to_error(self) -> error.Error {
   match self {
     :unknown_strain => error.new(404, "no manager has set a limit for that strain", code: "{self}")
@@ -29,6 +33,10 @@ pub fn Refusal.to_error(self) -> error.Error {
     :unknown_report => error.new(404, "no report has that id", code: "{self}")
     :too_many_reports => error.conflict("that container has too many open reports", code: "{self}")
     :already_cleared => error.conflict("that report has already been cleared", code: "{self}")
+    :not_own_report => error.forbidden("only a manager can move someone else's report")
+    :same_container => error.conflict("the report is already on that container", code: "{self}")
+    :lifts_quarantine =>
+      error.forbidden("that would lift a quarantine, which only a manager can do", code: "{self}")
   }
 }
 

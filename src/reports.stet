@@ -3,7 +3,7 @@ import json { Json }
 import server/http { Created, Reply, Request, Response }
 import server/store
 import server/verbs { Verbs }
-import ./access { Grower, Manager }
+import ./access { Grower, Manager, manager_role }
 import ./paging { Page, Wanted }
 import ./quarantine
 import ./refusal { Refusal }
@@ -14,6 +14,7 @@ pub fn add_routes(edit router: http.Router<Text>) {
   router.read("GET /reports", list)
   router.read("GET /reports/:id", show)
   router.write("POST /reports/:id/clear", clear_report)
+  router.write("POST /reports/:id/move", move_report)
 }
 
 data ReportView {
@@ -82,5 +83,19 @@ fn clear_report(manager: Manager, request: Request, id: Str, new: NewClearance) 
     }
 
     http.json_of(200, view(id, report))
+  })
+}
+
+data NewPlace is Json { container: Name }
+
+fn move_report(grower: Grower, request: Request, id: Str, new: NewPlace) -> Response {
+  database.write(request, grower, (state, tx) => {
+    new_id = tx.new_id()
+    mover = quarantine.Mover { stamp: stamp(tx), is_manager: tx.role >= manager_role }
+    report = quarantine.move_report(edit state, id, new_id, new.container, mover) catch refusal {
+      fail refusal.to_error()
+    }
+
+    Created(view(new_id, report)).respond()
   })
 }
