@@ -1022,12 +1022,21 @@ test "a report from before moves can be moved by the grower who filed it" {
   })
 }
 
-// A plain model, written from SPEC.md and the rules for batches. It keeps only each container's
-// sources, and calls nothing of the server's.
+// A plain model, written from SPEC.md and the rules for batches and moves. It keeps only each
+// container's sources, and calls nothing of the server's.
 data ModelStrain { limit: Int, by: Text }
 type Origin = culture(strain: Text) | seeded(sources: List<Text>)
 data ModelContainer { origin: Origin, kind: Text, by: Text }
-data ModelReport { id: Text, container: Text, note: Text, by: Text, cleared_by: Text? = none }
+
+data ModelReport {
+  id: Text,
+  container: Text,
+  note: Text,
+  by: Text,
+  cleared_by: Text? = none,
+  reason: Text = "",
+  moved_from: Text? = none,
+}
 
 data Model {
   strains: Map<Text, ModelStrain> = Map(),
@@ -1073,7 +1082,7 @@ fn Model.held_by(self, label: Str) -> List<ModelReport> {
   })
 }
 
-// Each of the next five makes one request, checks its reply, and follows it in the model.
+// Each of the next six makes one request, checks its reply, and follows it in the model.
 
 fn Model.set_limit(edit self, by: Str, strain: Str, limit: Int) {
   status = set_limit(signed_in(by), strain, limit).status()
@@ -1133,7 +1142,42 @@ fn Model.clear(edit self, by: Str, index: Int) {
   } else {
     expect reply.status() == 200
     picked.cleared_by = by
+    picked.reason = "retested clean"
   }
+}
+
+// The model's containers never have 100 reports.
+fn Model.move(edit self, by: Str, index: Int, to: Str) {
+  was = copy @reports[index]
+  reply = move(was.id, to, signed_in(by))
+  refusals: List<(Bool, Int, Text)> = [
+    (not is_manager(by) and was.by != by, 403, "forbidden"),
+    (was.cleared_by is not none, 409, "already_cleared"),
+    (not @containers.has(to), 404, "unknown_container"),
+    (was.container == to, 409, "same_container"),
+  ]
+
+  if refusals.first_where(it => it.0) is some((_, status, code)) {
+    expect is_refused(reply, status, code)
+    return
+  }
+
+  var after = copy self
+  after.reports[index] = ModelReport { ..was, cleared_by: by, reason: "moved to {to}" }
+  after.reports.push(ModelReport { id: "", container: to, note: was.note, by, moved_from: was.id })
+  frees_any = @containers.keys().any(label => {
+    not @held_by(label).is_empty() and after.held_by(label).is_empty()
+  })
+
+  if frees_any and not is_manager(by) {
+    expect is_refused(reply, 403, "lifts_quarantine")
+    return
+  }
+
+  expect reply.status() == 201
+  after.reports[@reports.size].id = reply.text_at("id")
+  expect_report(reply, "", after.reports[@reports.size])
+  @reports = after.reports
 }
 
 fn is_manager(name: Str) -> Bool { name == "mia" or name == "max" }
@@ -1226,8 +1270,10 @@ fn Model.expect_lists(self) {
 fn expect_report(page: Reply, at: Str, report: ModelReport) {
   expect page.text_at("{at}id") == report.id and page.text_at("{at}container") == report.container
   expect page.text_at("{at}note") == report.note and page.text_at("{at}filed.by") == report.by
+  expect page.json_at("{at}moved_from") == (report.moved_from.map(id => json.quote(id)) else "null")
   if report.cleared_by is some(name) {
     expect page.text_at("{at}clearance.recorded.by") == name
+    expect page.text_at("{at}clearance.reason") == report.reason
   } else {
     expect page.json_at("{at}clearance") == "null"
   }
@@ -1248,6 +1294,8 @@ type Step =
   | batch([Pick; 3], [LabelNumber; 2], KindName)  // without the names that come up twice
   | report(Pick)
   | clear(Pick)
+  | move(Pick, to: Pick)
+  | report_and_move(Pick, to: Pick)  // so that growers often have a report of their own to move
   | set_limit(StrainName, SmallLimit)
   | power_loss
 
@@ -1269,6 +1317,13 @@ fn Model.take_step(edit self, by: Str, step: Step) {
     }
     :report(pick) => @report(by, labels[pick % labels.size])
     :clear(pick) => if not @reports.is_empty() { @clear(by, pick % @reports.size) }
+    :move(pick, to) => if not @reports.is_empty() {
+      @move(by, pick % @reports.size, (labels + ["nothing"])[to % (labels.size + 1)])
+    }
+    :report_and_move(pick, to) => {
+      @report(by, labels[pick % labels.size])
+      @move(by, @reports.size - 1, labels[to % labels.size])
+    }
     :set_limit(strain, limit) => @set_limit(by, strain.name, limit)
     :power_loss => {
       power_loss()
