@@ -113,6 +113,22 @@ test "a manager who loses that role while their request is arriving doesn't lift
   })
 }
 
+test "a manager who loses that role while their move is arriving doesn't lift a quarantine" {
+  contents = each("gus 0 token-of-gus-for-tests\n", staff_list.replace("mia 1", "mia 0"))
+  with_farm(() => {
+    id = file_report("j1", by: manager()).text_at("id")
+    (reply, _) = tasks.all(
+      () => move(id, "j2", manager().with_slow_body(20s).with_timeout(1m)),
+      () => {
+        wait(5s)
+        write_file("tokens", contents)
+      },
+    )
+
+    expect reply.status() == 503 and held_by("b1") == [id]
+  })
+}
+
 fn start_culture(label: Str, strain: Str = "oyster", by: TestClient = grower()) -> Reply {
   by.post("/cultures", json.object().put("label", label).put("strain", strain).finish())
 }
@@ -1421,6 +1437,49 @@ test "when two clearances race each other and a new report, the new report still
   })
 }
 
+test "when two moves and a clearance race for a report, one wins, and a reader sees one moment" {
+  with_twin_jars(() => {
+    id = report("j12")
+    replies = simulate(only: [], () => tasks.map_index(4, i => match i {
+      0 => move(id, "j21")
+      1 => move(id, "p", grower())
+      2 => clear(id)
+      else => grower().get("/reports")
+    }))
+
+    winner = replies[..3].find_where(reply => reply.status() < 300) else panic("none went through")
+    for i in 0..3 {
+      expect i == winner or is_refused(replies[i], 409, "already_cleared")
+    }
+
+    left: List<Text> = if winner == 2 { [] } else { [replies[winner].text_at("id")] }
+    expect open_ids() == left and held_by("m") == left and cleared_ids() == [id]
+    expect column(replies[3], "id") == [id] or column(replies[3], "id") == left
+  })
+}
+
+test "when two growers race to move a container's last two reports, one of them stays" {
+  with_twin_jars(() => {
+    growers = [grower(), signed_in("gwen")]
+    ids = growers.map(by => file_report("j12", by: by).text_at("id"))
+    replies = simulate(only: [], () => tasks.map_index(2, i => move(ids[i], "j21", growers[i])))
+    (winner, loser) = if replies[0].status() == 201 { (0, 1) } else { (1, 0) }
+    expect is_refused(replies[loser], 403, "lifts_quarantine")
+    expect held_by("a") == [ids[loser]] and held_by("b") == [replies[winner].text_at("id")]
+  })
+}
+
+test "a transfer that races a move never draws from what both reports hold" {
+  with_twin_jars(() => {
+    id = report("j12")
+    replies = simulate(only: [], () => tasks.map_index(2, i => {
+      if i == 0 { move(id, "j21") } else { transfer("m", "new") }
+    }))
+
+    expect replies[0].status() == 201 and is_refused(replies[1], 409, "quarantined")
+  })
+}
+
 test "when two growers race for a label, it goes to one of them" {
   with_farm(() => {
     sources = ["j1", "j2"]
@@ -1574,6 +1633,31 @@ test "whatever fails, a clearance is saved whole or not at all, and frees no oth
   })
 }
 
+test "whatever fails, a move is saved whole or not at all, and changes no other report" {
+  set_time_limit(5m)
+  with_twin_jars(() => {
+    (ids, other) = ([report("j12"), report("b")], file_report("j12"))
+    movers = [manager(), grower()]
+    expect_safe_writes(
+      201,
+      key => move(ids[key], "j21", with_key(movers[key], key)),
+      key => {
+        is_cleared = grower().get("/reports/{ids[key]}").json_at("clearance") != "null"
+        successors = held_by("j21").count(id => {
+          grower().get("/reports/{id}").text_at("moved_from") == ids[key]
+        })
+
+        expect successors == if is_cleared { 1 } else { 0 }
+        expect open_ids().has(ids[key]) == not is_cleared and open_ids().size == 3
+        expect grower().get("/reports/{other.text_at("id")}").body == other.body
+        is_cleared
+      },
+    )
+
+    expect held_by("a") == [other.text_at("id")] and cleared_ids() == ids.reversed()
+  })
+}
+
 test "whatever fails, an acknowledged limit is kept, and transfers are held to it" {
   with_farm(() => {
     expect set_limit(manager(), "shiitake", 3).status() == 201
@@ -1628,6 +1712,26 @@ test "on a full disk, a grower's batch leaves nothing, and can be sent again und
     expect batch(["j1", "j2"], ["new0", "new1"], by: by).status() == 201
     expect is_refused(batch(["j1", "j2"], ["new2"], by: by), 409, "key_reused")
     expect descendants("j2") == ["b2", "new0", "new1"]
+  })
+}
+
+test "on a full disk, a grower's move changes nothing, and can be sent again under its key" {
+  with_twin_jars(() => {
+    (id, by) = (report("b"), with_key(grower(), 0))
+    before = report_lists()
+    set_free_space(0)
+    expect move(id, "j21", by).status() == 507 and report_lists() == before
+
+    set_free_space(1_000_000_000)
+    kill()
+    start([])
+    expect report_lists() == before
+    moved = move(id, "j21", by)
+    expect moved.status() == 201 and is_refused(move(id, "p", by), 409, "key_reused")
+
+    // A late repeat files nothing, even once the new report has been cleared.
+    expect clear(moved.text_at("id")).status() == 200
+    expect move(id, "j21", by).body == moved.body and open_ids().is_empty()
   })
 }
 
