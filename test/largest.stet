@@ -1,7 +1,8 @@
 // Runs the built server on the most that its limits allow: a line of 100 generations, the largest
 // batch from the end of it, 100 open reports on every container of the line, and the longest labels
 // and notes. Then it kills the server, and checks that the last jar is still held by all 10,100
-// reports, that a mixed block is held by its 10,000, and that the lists miss nothing.
+// reports, that a mixed block is held by its 10,000, and that the lists miss nothing. Last, a
+// grower moves a report from under all of those.
 import exec
 import io
 import json { Json }
@@ -13,8 +14,13 @@ const generations = 100
 const reports_on_each = 100
 const blocks = 300
 const token: Str = "token-of-mia-for-tests"
+const grower_token: Str = "token-of-gus-for-tests"
+
+// JSON takes six bytes for each byte of this note.
+const note: Text = "\u{1}".repeat(1000)
 
 data Filed is Json { id: Text }
+data Moved is Json { id: Text, note: Text, moved_from: Text }
 data Container is Json { label: Text, quarantined: Bool, held_by: List<Filed> = [] }
 data Batch is Json { labels: List<Text>, ancestors: List<Text> }
 data Page<Item: Owned> { items: List<Item>, next: Text? }
@@ -77,9 +83,8 @@ fn whole_list<Item: Json + Owned>(api: web.Client, first_page: Url) -> List<Item
   }
 }
 
-// Returns the reports' ids. JSON takes six bytes for each byte of this note.
+// Returns the reports' ids.
 fn report_everything(api: web.Client) -> List<Text> {
-  note = "\u{1}".repeat(1000)
   var ids = List<Text>()
   for generation in 0..=generations {
     report = json.object().put("container", label(generation)).put("note", note).finish()
@@ -89,10 +94,25 @@ fn report_everything(api: web.Client) -> List<Text> {
   ids
 }
 
+// Reports one mixed block, which has 10,000 holds already, and moves that report to another.
+fn move_report(grower: web.Client) {
+  (from, to) = (label(2000), label(2001))
+  report = json.object().put("container", from).put("note", note).finish()
+  id = grower.post_json<Filed>("/reports", report).id
+  moved = grower.post_json<Moved>("/reports/{id}/move", json.object().put("container", to).finish())
+  if moved.note != note or moved.moved_from != id { panic("the moved report is wrong") }
+
+  left = grower.get_json<Container>("/containers/{from}").held_by
+  reached = grower.get_json<Container>("/containers/{to}").held_by
+  if left.size != generations * reports_on_each or reached != left + [Filed { id: moved.id }] {
+    panic("the hold didn't move")
+  }
+}
+
 fn main() {
   url = settings.url("URL") else panic("URL isn't set")
   api = web.Client { site: web.site(url), auth: web.bearer_from_secret(token, url) }
-  io.save("tokens", "mia 1 {token}\n")
+  io.save("tokens", "mia 1 {token}\ngus 0 {grower_token}\n")
   var server = start()
   grow_line(api)
   descendants = List.filled_by(generations, i => label(i + 1)) + seed_blocks(api) + mix_blocks(api)
@@ -115,5 +135,7 @@ fn main() {
 
   listed = whole_list<Filed>(api, "/reports?limit=200").map(it => copy it.id)
   if listed.sorted() != ids.sorted() { panic("a report isn't listed once") }
+
+  move_report(web.Client { site: web.site(url), auth: web.bearer_from_secret(grower_token, url) })
   if exec.stop(server, :term, 10s) is not :exited(0) { panic("the server didn't stop cleanly") }
 }
