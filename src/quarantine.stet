@@ -115,6 +115,33 @@ pub data Mover { stamp: Stamp, is_manager: Bool }
 // Clears the report `id`, files its note on the container `to` under `new_id`, which isn't in use,
 // and returns the new report.
 pub fn move_report(edit state: State, id: Str, new_id: Str, to: Name, mover: Mover) -> Report {
+  require not state.reports.has(new_id)
+  claim succeeds
+    == (old state.reports.row(id) is some(report)
+      and (mover.is_manager or report.filed.by == mover.stamp.by)
+      and report.clearance is none
+      and old state.containers.has(to)
+      and report.container != to
+      and (old state).reports.rows_with(it => it.open_on, to).size() < 100
+      and (mover.is_manager or would_stay_held(old state, report.container, id, to)))
+
+  // It does both halves or neither, and changes no other report.
+  claim if fails { identical(state, old state) }
+  claim if succeeds {
+    old state.reports.row(id) is some(report)
+      and result == Report { container: to, note: report.note, filed: mover.stamp, moved_from: id }
+      and state.reports.row(new_id) == some(result)
+      and state.reports.row(id) is some(cleared)
+      and Report { ..cleared, clearance: none } == report
+      and cleared.clearance is some(clearance)
+      and clearance.reason == "moved to {to}"
+      and clearance.recorded == mover.stamp
+  }
+
+  claim every other: Text {
+    if other != id and other != new_id { state.reports.row(other) == old state.reports.row(other) }
+  }
+
   was = state.reports.get(id) else fail Refusal.unknown_report
   if not mover.is_manager and was.filed.by != mover.stamp.by { fail Refusal.not_own_report }
   if not was.is_open() { fail Refusal.already_cleared }
@@ -135,8 +162,15 @@ pub fn move_report(edit state: State, id: Str, new_id: Str, to: Name, mover: Mov
 // Whether a container would still be in quarantine if its report `id` were moved to `to`. If so,
 // all of its descendants would be too.
 fn stays_held(state: State, label: Str, id: Str, to: Str) -> Bool {
+  claim result == would_stay_held(state, label, id, to)
+
   state.containers.read(label, it => it.ancestors.has(to)) == true
     or holds(state, label).any(other => other != id)
+}
+
+spec fn would_stay_held(state: State, label: Text, id: Text, to: Text) -> Bool {
+  (state.containers.row(label) is some(container) and container.ancestors.has(to))
+    or any other: Text { other != id and is_holding(state, other, label) }
 }
 
 // `is_holding` trusts each container's list of ancestors. The next three proofs say what it comes

@@ -263,6 +263,43 @@ proof fn growth_keeps_family(before: State, after: State) {
   }
 }
 
+// A container descends from all that its ancestors do.
+proof fn ancestors_are_inherited(state: State) {
+  claim if state.is_family() {
+    every label: Text, middle: Text, top: Text {
+      if state.has_ancestor(label, middle) and state.has_ancestor(middle, top) {
+        state.has_ancestor(label, top)
+      }
+    }
+  }
+
+  if not state.is_family() { return }
+  prove every label: Text, middle: Text, top: Text {
+    if state.has_ancestor(label, middle) and state.has_ancestor(middle, top) {
+      state.has_ancestor(label, top)
+    }
+  } by {
+    ancestor_is_inherited(state, label, middle, top)
+  }
+}
+
+proof fn ancestor_is_inherited(state: State, label: Text, middle: Text, top: Text) {
+  require state.is_family(), state.has_ancestor(label, middle), state.has_ancestor(middle, top)
+  claim state.has_ancestor(label, top)
+  decreases state.containers.row(label)?.generation else 0
+
+  container = state.containers.row(label) else return
+  prove every source in container.sources {
+    if state.has_ancestor(source, middle) { state.has_ancestor(source, top) }
+  } by {
+    ancestor_is_inherited(state, source, middle, top)
+  }
+}
+
+spec fn State.has_ancestor(self, label: Text, ancestor: Text) -> Bool {
+  @containers.row(label) is some(container) and container.ancestors.has(ancestor)
+}
+
 // The index that lists a container's descendants has all of them, and nothing else.
 pub proof fn descendants_are_indexed(state: State, ancestor: Text, label: Text) {
   claim if state.containers.all_with_key(it => it.ancestor, ancestor).keys() returns found {
@@ -288,6 +325,15 @@ fn State.has_replaced(self, before: State, from: Str, new: Report) -> Bool {
 fn State.is_held(self, label: Str) -> Bool {
   container = @containers.get(label) else return false
   (container.ancestors + [label]).any(on => @reports.count_by(it => it.open_on, on) > 0)
+}
+
+// The same, as the claims state it.
+spec fn State.has_open_report_over(self, label: Text) -> Bool {
+  @containers.row(label) is some(container) and any id: Text {
+    @reports.row(id) is some(report)
+      and report.clearance is none
+      and (report.container == label or container.ancestors.has(report.container))
+  }
 }
 
 pub const database = saved_state.Database<State>.new()
@@ -450,6 +496,15 @@ pub State is saved_state.Stored {
       proved require if before.is_family() { after.is_family() }
       proved require if before.is_family() and before.is_ordered() { after.is_ordered() }
       proved require if before.has_no_stray_report() { after.has_no_stray_report() }
+
+      proof ancestors_are_inherited(before)
+
+      // No container comes out of quarantine, whatever a grower does.
+      proved require if before.is_family() and tx.role < manager_role {
+        every label: Text {
+          if before.has_open_report_over(label) { after.has_open_report_over(label) }
+        }
+      }
     }
   }
 }
