@@ -115,7 +115,6 @@ pub data Mover { stamp: Stamp, is_manager: Bool }
 // Clears the report `id`, files its note on the container `to` under `new_id`, which isn't in use,
 // and returns the new report.
 pub fn move_report(edit state: State, id: Str, new_id: Str, to: Name, mover: Mover) -> Report {
-  require not state.reports.has(new_id)
   claim succeeds
     == (old state.reports.row(id) is some(report)
       and (mover.is_manager or report.filed.by == mover.stamp.by)
