@@ -27,13 +27,15 @@ remove everyone, leave just a blank line in the file, and send the service SIGHU
 | `DATA_THERE` | | Set it to 1 after the first run, and the service won't start if its data is missing |
 | `STET_MEMORY` | the machine's | The most memory that it uses, such as `2G`. The whole ledger is kept there |
 
-When the disk is full, or about three quarters of that memory, a grower's cultures, transfers and
-batches get 507. Just before memory is that full, a very large batch may get 503, and isn't saved
-either. Reports and managers' small writes go on until a small reserve is used up too. A report that
-has an `Idempotency-Key` may be refused sooner, so after a 507, send it again without the key.
+When the disk is full, or about three quarters of that memory, a grower's cultures, transfers,
+batches and moves get 507. Just before memory is that full, a very large batch may get 503, and
+isn't saved either. Reports and managers' small writes go on until a small reserve is used up too. A
+report that has an `Idempotency-Key` may be refused sooner, so after a 507, send it again without
+the key.
 
-A ledger from before there were batches opens as it is. **Copy its folder first if you may go back,**
-since the older program refuses a ledger that this one has written to.
+A ledger from an earlier release opens as it is. **Copy its folder first if you may go back.** The
+program from before moves refuses a ledger in which a report has been moved, and the one from before
+batches refuses any that this one has written to.
 
 This sets a limit, grows a plate into a block, and reports the jar in between. The block's page then
 shows that report under `held_by`, until the manager clears it.
@@ -78,13 +80,43 @@ sent. A transfer's refusals have no `at_fault`.
 | 409 `generation_limit` | The sources that are at or past the limit |
 | 409 `too_many_ancestors` | All the sources |
 
+## Moving a report
+A report that names the wrong container can be moved, by whoever filed it or by any manager. Here
+the mold that was reported in `j1` is really in `j2`.
+
+    ID=$(as $GROWER /reports --json '{"container": "j1", "note": "green mold"}' | cut -d '"' -f 4)
+    as $MANAGER /reports/$ID/move --json '{"container": "j2"}'
+
+    {"id":"…","container":"j2","note":"green mold","filed":{"by":"mia","at":"…"},"clearance":null,
+     "moved_from":"…"}
+
+- It files a new report with the old one's note, and clears the old one with the reason
+  `moved to j2`. Both are in the mover's name, and it does both or neither.
+- The new report's `moved_from` is the old one's id. That's null in a report that was filed afresh.
+- **A grower's move can't lift a quarantine,** since only a manager may do that. So a grower can
+  move a report to an ancestor of its container, or off a container that another report holds. The
+  move above frees `j1`, so it takes a manager. If none is at hand, report `j2` at once, and have a
+  manager clear the mistaken report later.
+
+A move gets the first of these refusals that applies.
+
+| Refusal | When |
+|-|-|
+| 404 `unknown_report` | No report has that id |
+| 403 `forbidden` | The caller is a grower who didn't file it |
+| 409 `already_cleared` | It has been cleared or moved |
+| 404 `unknown_container` | The new container isn't on record |
+| 409 `same_container` | The report is already on that container |
+| 409 `too_many_reports` | That container has 100 open reports of its own |
+| 403 `lifts_quarantine` | The caller is a grower, and a container would come out of quarantine |
+
 ## Late and mistaken entries
 - **A transfer from a quarantined source is refused, even if it was made before the report.** Set
   that container aside, and enter the transfer if the report is cleared. Never enter it as a fresh
   culture, since it would then count as clean, and as generation 0.
 - **A container can't be edited or removed.** One that was entered under the wrong source isn't held
   by reports on its real source, so it needs its own report.
-- A mistaken report stays on record, and a manager can clear it.
+- A mistaken report stays on record, and a manager can clear it or move it.
 
 ## Routes
 | Route | Who | What it does |
@@ -99,8 +131,9 @@ sent. A transfer's refusals have no `at_fault`.
 | `GET /containers/:label/descendants` | grower | Lists all that descend from it, each with its `parent` |
 | `POST /reports` | grower | Reports `container` as contaminated, with an optional `note` |
 | `GET /reports` | grower | Lists the open reports, newest first, or the others with `?status=cleared` |
-| `GET /reports/:id` | grower | Shows one, with its `clearance` if it has one |
+| `GET /reports/:id` | grower | Shows one, with its `clearance` and `moved_from` if it has them |
 | `POST /reports/:id/clear` | manager | Clears one, with an optional `reason`. Without one, send `{}` |
+| `POST /reports/:id/move` | its filer, or a manager | Moves one to another `container` |
 | `GET /healthz` | anyone | Says that the service is up |
 
 - A label or a strain's name is 1 to 64 lower-case letters, digits, `-` or `_`. A note or a reason
@@ -117,8 +150,8 @@ sent. A transfer's refusals have no `at_fault`.
   it can say `"quarantined": false` of a container that's now held.
 - A refusal is `{"error": CODE, "message": …}`. A 404 has `unknown_strain`, `unknown_container` or
   `unknown_report`. A 409 has `label_taken`, `mixed_strains`, `quarantined`, `generation_limit`,
-  `too_many_ancestors`, `too_many_reports` or `already_cleared`. Bad input gets 400, a bad token
-  401, and a grower on a manager's route 403.
+  `too_many_ancestors`, `too_many_reports`, `already_cleared` or `same_container`. Bad input gets
+  400, a bad token 401, and a grower who asks for what only a manager may do 403.
 
 ## What's proved and what's tested
 The proofs take the server library's store and sign-in on trust. They're about calls that return, so
@@ -130,7 +163,10 @@ they don't rule out a request that panics and gets 500.
 - Its ancestors are its sources and their ancestors, and nothing else, and there are at most 100.
   They and its sources are listed once each, in order.
 - Nothing is drawn from a container that has an open report on it or on an ancestor.
-- Only a manager sets a limit or clears a report.
+- Only a manager sets a limit. A grower only clears a report that they filed, by moving it, and only
+  if its container stays in quarantine.
+- A report with a `moved_from` is saved together with the clearance of that report, which was open,
+  on another container, and had the same note. That change touches no other report.
 - No container is edited or removed. No report is removed, or changed except by being cleared once.
 - A report is about a container that's on record.
 - Each limit, container, report and clearance is saved with its caller's name and the server's time
@@ -138,6 +174,9 @@ they don't rule out a request that panics and gets 500.
 
 These rules don't see the request, so they don't say that a route saves what was asked for and
 nothing more, or that it accepts anything at all.
+
+**Proved of every route, but not checked:** no request of a grower's takes any container out of
+quarantine.
 
 **Checked before each change is saved, but not proved:** no container or report is saved without a
 signed-in caller.
@@ -156,9 +195,15 @@ signed-in caller.
   container's batch, or anything else that doesn't descend from that container.
 - Filing or clearing a report leaves every other report's holds as they were. A cleared report holds
   nothing.
+- A move is accepted exactly when its report is open, the new container is another one that exists
+  and has fewer than 100 open reports of its own, and the mover is a manager, or else filed the
+  report and leaves its container in quarantine.
+- A move that's accepted files the new report and clears the old one, under one name and time, and
+  changes no other report. One that's refused changes nothing.
 
-What's proved about inherited holds and the order of ancestors is of a ledger that started out empty
-under these rules. That an older ledger is upgraded to such a one is only tested.
+What's proved about inherited holds, the order of ancestors and a grower's freeing no container is
+of a ledger that started out empty under these rules. That an older ledger is upgraded to such a one
+is only tested.
 
 **Proved of the replies about containers,** up to where they're turned into JSON
 (src/containers.stet):
@@ -180,14 +225,15 @@ store's pages miss none.
 **Only tested:**
 - That the routes accept a valid request, pass on what was sent, and give the right refusal, with
   the right `at_fault`.
-- That a request to clear one report clears no other. The proof is of the function that it calls.
+- That a request to clear one report clears no other, and that a manager's request to move one never
+  just clears it. The proofs are of the functions that they call.
 - The JSON itself, the replies to writes, and the replies about strains and reports.
 - The order of `held_by`, and that no hold is in it twice.
 - Each list's order, its page sizes, and that following `next` reaches every item once.
 - Tokens, which roles count as a manager's, and that an entry's name and time are those of its HTTP
   request.
 - Retries and simultaneous requests, and that each kind of write survives a crash, a power loss or a
-  failing disk once it's acknowledged. That a crash never leaves part of a batch.
+  failing disk once it's acknowledged. That a crash never leaves part of a batch or a move.
 - That a report can be filed on a full disk.
 
 The tests compare the whole server with a plain model of several strains, cultures and people, and
