@@ -154,8 +154,12 @@ A move gets the first of these refusals that applies.
   400, a bad token 401, and a grower who asks for what only a manager may do 403.
 
 ## What's proved and what's tested
-The proofs take the server library's store and sign-in on trust. They're about calls that return, so
-they don't rule out a request that panics and gets 500.
+The proofs share these limits:
+- They take the server library's store and sign-in on trust.
+- They don't promise that a request succeeds. Even a valid one may get 500 from a bug, or be turned
+  away when the disk or memory is full. That includes reading a container's holds.
+- Some are about a ledger that started out empty under these rules. That an upgraded ledger behaves
+  the same is only tested.
 
 **Proved of every route, and also checked before each change is saved** (src/state.stet):
 - A new container has the strain of each of its sources, is one generation past the highest, and is
@@ -175,19 +179,21 @@ they don't rule out a request that panics and gets 500.
 These rules don't see the request, so they don't say that a route saves what was asked for and
 nothing more, or that it accepts anything at all.
 
-**Proved of every route, but not checked:** no request of a grower's takes any container out of
-quarantine.
+**Also proved of every route:** no request of a grower's takes any container out of quarantine. But
+a grower can move their report off a container that a second report holds, and clearing the second
+then frees it.
 
 **Checked before each change is saved, but not proved:** no container or report is saved without a
 signed-in caller.
 
-**Proved of the functions that the routes call** (src/lineage.stet and src/quarantine.stet):
+**Proved of the functions that the routes call,** once a request has been read and found well formed
+(src/lineage.stet and src/quarantine.stet):
 - A batch is accepted exactly when its sources exist and are of one strain, nothing holds any of
   them, the limit allows each another generation, they come to at most 100 ancestors and its labels
   are free. So is a transfer, with its one source and label. A culture is accepted exactly when its
   strain exists and its label is free. None of them starts out in quarantine.
-- A batch that's accepted gives every one of its labels the same row, with the sources that it was
-  given, and changes no other container. One that's refused changes nothing.
+- A batch that's accepted records a container for each label, all alike and with the sources that it
+  was given, and changes no other container. One that's refused changes nothing.
 - A report is accepted exactly when its container exists and has fewer than 100 open reports of its
   own, and a clearance exactly when its report is open.
 - A container is held by its own open reports and by whatever holds any of its sources, and by no
@@ -201,10 +207,6 @@ signed-in caller.
 - A move that's accepted files the new report and clears the old one, under one name and time, and
   changes no other report. One that's refused changes nothing.
 
-What's proved about inherited holds, the order of ancestors and a grower's freeing no container is
-of a ledger that started out empty under these rules. That an older ledger is upgraded to such a one
-is only tested.
-
 **Proved of the replies about containers,** up to where they're turned into JSON
 (src/containers.stet):
 - When `GET /containers/:label` shows a container, `held_by` has every report that holds it and no
@@ -212,15 +214,13 @@ is only tested.
   isn't empty, and the other fields are the stored container's.
 - Each item in the list of containers or of descendants is a stored container, with its true fields
   and `quarantined`.
-- Each item in a list of descendants does descend from that container, and the index that the list
-  is read from has every descendant. That the pages together leave none out is only tested.
+- Each item in a list of descendants does descend from that container, and the store's index of
+  descendants has them all.
 
-**Proved of every list, however long it is,** up to where it's turned into JSON (src/paging.stet):
-- A page has exactly the items and the `next` that the store gave for the request's `cursor` and
-  `limit`. The compiler also checks that no list asks the store to stop after a number of rows.
-
-That doesn't say that a list asks the store for the right rows and keeps each one, or that the
-store's pages miss none.
+**Proved of every list,** up to where it's turned into JSON (src/paging.stet): a page has exactly
+the items and the `next` that the store gave for the request's `cursor` and `limit`, and no list
+asks the store to stop at a total length. **That a list has all the items that it should is only
+tested,** even for descendants.
 
 **Only tested:**
 - That the routes accept a valid request, pass on what was sent, and give the right refusal, with
@@ -228,6 +228,7 @@ store's pages miss none.
 - That a request to clear one report clears no other, and that a manager's request to move one never
   just clears it. The proofs are of the functions that they call.
 - The JSON itself, the replies to writes, and the replies about strains and reports.
+- That a `GET` reads the ledger as it is now, and not an older copy.
 - The order of `held_by`, and that no hold is in it twice.
 - Each list's order, its page sizes, and that following `next` reaches every item once.
 - Tokens, which roles count as a manager's, and that an entry's name and time are those of its HTTP
