@@ -50,3 +50,49 @@ Each of these was seen in the built program. In the examples, the plate `p` seed
 - The largest batches, 10,100 holds, 1.8 million containers, and full memory from 64M to 2G, each
   with a restart. A full disk was only simulated, with reports, clearances and a manager's moves.
 - Ledgers that the two earlier releases wrote, up to full memory, and going back to those releases.
+
+## 2027-01-06, of 35a4f49
+**No bug found.** The code is the same as in the review above, so this one looked elsewhere. That
+review's nine items are still open.
+
+### For the owner to decide
+The examples use the same plate and jars. Item 11's full disk was simulated, and the rest was seen in
+the built program. Items 10 and 11 are gaps that README.md or NOTES.md already names.
+
+10. **A report that's moved while the open list is being read can be on none of its pages.** Report
+    `j12` and then `p`, and get `/reports?limit=1`, which has the report on `p`. A manager then moves
+    the other one to `j21`. The next page is empty, with `"next": null`, so the reader never sees
+    that mold, though a report of it was open throughout. The containers' pages are right.
+11. **Reports are refused in the end, and `/healthz` still says `ok`.** With `STET_MEMORY=64M`, 885
+    reports with 1,000-byte notes were saved after batches were first refused, and then one got 507.
+    On a full disk, a report with a key got 201 with a 400-byte note, and 507 with a 500-byte one.
+12. **A filter that doesn't exist is ignored without a word,** though an unknown field in a body is
+    refused. With one report, on `j21`, `/containers?quarantined=false` lists `j21` too.
+    `/reports?container=j12` lists other containers' reports, and `?Status=cleared` lists the open
+    ones. Each item is true, but a grower who trusts the filter could use a held jar.
+13. **A mistyped strain takes the limit that was meant for the real one.** `PUT /strains/oystr` with
+    a limit of 1 gets 201, and `oyster` goes on past generation 1. The only signs are the name and a
+    201 in place of a 200, and the stray strain can't be removed.
+14. **Two people under one name in the tokens file are one person.** With two lines for `gus`, or a
+    new `gus` after the first has left, the second can move the first's reports. If they send the
+    same report under the same key within a day, they get the first's reply, and nothing is filed.
+    That suits replacing a lost token, but README.md doesn't say that a name mustn't be reused.
+
+### What was tried
+- Raw HTTP: pipelined, chunked, half-closed and cut-off requests, two tokens at once, and conditional
+  and range headers. README.md's examples were run in order.
+- A manager who's demoted and then repeats a move, and a tokens file that's replaced by one of the
+  same size and time.
+- 10,000 reports and clearances, each read back on a new connection to four cores, while others
+  followed the open list 621 times. No read was stale, and no report that stayed open was missed.
+- 16 stops under six writers, by SIGTERM or SIGINT and some cut short by a kill, each followed by
+  two kills during startup. No acknowledged report was lost, and no batch was partial. A copy of the
+  folder that was taken while it ran opened each time, with every earlier report.
+- Kills in the first 25 ms of opening each earlier release's ledger, restoring a copy, and starting
+  with too little memory, which is refused and loses nothing.
+- Writes that really fail, by a cap on file size that was then lifted, and a log that's full or that
+  nobody reads.
+- 16 callers sending the largest batches beside 32 readers, on one core and on four. All were
+  served, and a report waited 2.3 s at most. Eight callers filling memory at once, and then reports.
+- In a simulation, a clock that's set a year ahead and then two back, and five days of running.
+  Reports kept their order, and their times followed the clock.
