@@ -1008,6 +1008,45 @@ test "a grower moves a report off a container that another report holds, but not
   })
 }
 
+// The same plate and jars, with only the block m.
+fn with_mixed_jars(scene: fn()) {
+  with_server(() => {
+    expect set_limit(manager(), "oyster", 4).status() == 201 and start_culture("p").status() == 201
+    for jar in ["j12", "j21"] { expect transfer("p", jar).status() == 201 }
+    expect batch(["j12", "j21"], ["m"]).status() == 201
+    scene()
+  })
+}
+
+test "a grower can't take back their report while someone else's holds the container" {
+  with_mixed_jars(() => { _ = move_only_upward() })
+}
+
+// Returns the id of the first report on j12, which is left open.
+fn move_only_upward() -> Text {
+  (r1, r2) = (report("j12"), file_report("p", by: signed_in("gwen")).text_at("id"))
+  expect is_refused(move(r1, "j21", grower()), 403, "lifts_quarantine")
+  expect clear(r2).status() == 200
+  expect quarantined() == ["j12", "m"] and held_by("j12") == [r1] and held_by("m") == [r1]
+  expect is_refused(transfer("j12", "new"), 409, "quarantined")
+
+  r3 = report("j12")
+  for to in ["j21", "m"] {
+    expect is_refused(move(r3, to, grower()), 403, "lifts_quarantine")
+  }
+
+  expect is_refused(move(r3, "p", signed_in("gwen")), 403, "forbidden")
+  r4 = move(r3, "j21")
+  expect r4.status() == 201 and quarantined() == ["j12", "j21", "m"]
+
+  expect grower().get("/containers/m").text_at("parent") == "j21"
+  r6 = move(report("m"), "j12", grower())
+  r7 = move(r6.text_at("id"), "p", grower())
+  expect r6.status() == 201 and r7.status() == 201 and quarantined() == ["j12", "j21", "m", "p"]
+  expect open_ids() == [r7.text_at("id"), r4.text_at("id"), r1]
+  r1
+}
+
 test "a grower can't free a container by moving its report up and then away" {
   with_twin_jars(() => {
     on_jar = move(report("m"), "j12", grower()).text_at("id")
