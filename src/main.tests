@@ -1220,11 +1220,10 @@ fn Model.move(edit self, by: Str, index: Int, to: Str) {
   var after = copy self
   after.reports[index] = ModelReport { ..was, cleared_by: by, reason: "moved to {to}" }
   after.reports.push(ModelReport { id: "", container: to, note: was.note, by, moved_from: was.id })
-  frees_any = @containers.keys().any(label => {
-    not @held_by(label).is_empty() and after.held_by(label).is_empty()
-  })
+  drops_a_hold =
+    @containers.keys().any(label => { after.held_by(label).size < @held_by(label).size })
 
-  if frees_any and not is_manager(by) {
+  if drops_a_hold and not is_manager(by) {
     expect is_refused(reply, 403, "lifts_quarantine")
     return
   }

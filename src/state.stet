@@ -3,6 +3,7 @@
 import server/saved_state { Tx }
 import server/store
 import ./access { manager_role }
+import ./quarantine { is_holding }
 
 // A strain's name or a container's label. It has no capitals, so that two containers can't have
 // labels that are read aloud alike, and nothing that would need escaping in a URL.
@@ -321,13 +322,22 @@ fn State.has_replaced(self, before: State, from: Str, new: Report) -> Bool {
     and was.container != new.container
 }
 
-// Whether there's an open report on the container or on one of its ancestors.
-fn State.is_held(self, label: Str) -> Bool {
-  container = @containers.get(label) else return false
-  (container.ancestors + [label]).any(on => @reports.count_by(it => it.open_on, on) > 0)
+// Whether `new` is on an ancestor of the container that the report `from` was on.
+fn State.is_above(self, from: Str, new: Report) -> Bool {
+  was = @reports.get(from) else return false
+  @containers.read(was.container, it => it.ancestors.has(new.container)) == true
 }
 
-// The same, as the claims state it.
+// Whether the report `id` holds the container, or a report that was moved from it does.
+spec fn State.still_holds(self, id: Text, label: Text) -> Bool {
+  is_holding(self, id, label) or any next: Text {
+    @reports.row(next) is some(report)
+      and report.moved_from == some(id)
+      and is_holding(self, next, label)
+  }
+}
+
+// Whether there's an open report on the container or on one of its ancestors.
 spec fn State.has_open_report_over(self, label: Text) -> Bool {
   @containers.row(label) is some(container) and any id: Text {
     @reports.row(id) is some(report)
@@ -447,9 +457,13 @@ pub State is saved_state.Stored {
     kept_own = tx.keeps_rule("a grower only clears their own report, to move it", growers_only_move)
     proved require kept_own
 
-    // While the report's own container is held, so is all that descends from it.
+    // Other reports don't count, since a manager may clear them without judging this one.
     managers_lift = tx.role >= manager_role
-      or reports.all_old_rows(before.reports, was => after.is_held(was.container))
+      or reports.all_changes(before.reports, (_, old_report, new_report) => {
+        report = new_report else return true
+        from = report.moved_from else return true
+        old_report is not none or before.is_above(from, report)
+      })
 
     kept_held = tx.keeps_rule("only a manager lifts a quarantine", managers_lift)
     proved require kept_held
@@ -498,6 +512,13 @@ pub State is saved_state.Stored {
       proved require if before.has_no_stray_report() { after.has_no_stray_report() }
 
       proof ancestors_are_inherited(before)
+
+      // Whatever a grower does, each report, or the one that replaced it, holds all that it did.
+      proved require if before.is_family() and tx.role < manager_role {
+        every id: Text, label: Text {
+          if is_holding(before, id, label) { after.still_holds(id, label) }
+        }
+      }
 
       // No container comes out of quarantine, whatever a grower does.
       proved require if before.is_family() and tx.role < manager_role {

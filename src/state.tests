@@ -315,7 +315,8 @@ test "only a manager lifts a quarantine" {
     == "only a manager lifts a quarantine"
 
   before.reports.put("other", Report { container: each("j1", "p1"), note: "", filed: earlier })
-  expect broken_rule(grower_role, state => move(edit state, "own", to), before) is none
+  expect broken_rule(grower_role, state => move(edit state, "own", to), before)
+    == "only a manager lifts a quarantine"
 }
 
 test "nothing is saved in someone else's name, or at another time" {
