@@ -1,14 +1,5 @@
 # Notes
 
-## Open questions
-- **May a grower's move lift a quarantine?** The ticket for moves lets whoever filed a report move
-  it, and that clears the old report. But SPEC.md and rule 6 say that only a manager lifts a
-  quarantine, and the ticket doesn't say that this changes. So the rule is kept: a grower's move
-  that would take any container out of quarantine gets 403 `lifts_quarantine`, and changes nothing.
-  That includes the ticket's own story, `j12` for `j21`, which takes a manager unless another report
-  holds `j12`. If growers may do that themselves, they can free any container that only their own
-  reports hold, and SPEC.md and rule 6 have to say so.
-
 ## Rules that must always hold
 1. A transfer or a batch makes containers of its sources' one strain, one generation past the
    highest of theirs, and none passes its strain's limit.
@@ -34,6 +25,8 @@
 15. A move never clears the old report without filing the new one, even if it's refused or the
     server crashes.
 16. A move changes no report but those two.
+17. Whatever a report holds stays held until a manager clears or moves that report, or whichever has
+    replaced it.
 
 ## Other rules
 - The service keeps one farm's ledger, and everyone with a token sees all of it.
@@ -50,9 +43,6 @@
   the wider report.
 - A clearance is final. To hold a container again, file a new report.
 - A manager may clear a report that they filed themselves.
-- A grower may move their own report if its container stays in quarantine, because the report goes
-  to one of its ancestors or another report holds it. `lifts_quarantine` is the last of a move's
-  refusals, so it's only given to a move that a manager could make.
 - A moved report belongs to whoever moved it. Once a manager has moved a grower's report, that
   grower can't move the new one.
 - A manager may clear a report with a reason such as `moved to j21`, and that files nothing. Only

@@ -94,9 +94,9 @@ the mold that was reported in `j1` is really in `j2`.
   `moved to j2`. Both are in the mover's name, and it does both or neither.
 - The new report's `moved_from` is the old one's id. That's null in a report that was filed afresh.
 - **A grower's move can't lift a quarantine,** since only a manager may do that. So a grower can
-  move a report to an ancestor of its container, or off a container that another report holds. The
-  move above frees `j1`, so it takes a manager. If none is at hand, report `j2` at once, and have a
-  manager clear the mistaken report later.
+  only move a report to an ancestor of its container, through any source, whatever other reports are
+  open. The move above takes a manager. If none is at hand, report `j2` at once, and have a manager
+  clear the mistaken report later.
 
 A move gets the first of these refusals that applies.
 
@@ -108,7 +108,7 @@ A move gets the first of these refusals that applies.
 | 404 `unknown_container` | The new container isn't on record |
 | 409 `same_container` | The report is already on that container |
 | 409 `too_many_reports` | That container has 100 open reports of its own |
-| 403 `lifts_quarantine` | The caller is a grower, and a container would come out of quarantine |
+| 403 `lifts_quarantine` | The caller is a grower, and the new container isn't an ancestor of the old one |
 
 ## Late and mistaken entries
 - **A transfer from a quarantined source is refused, even if it was made before the report.** Set
@@ -167,8 +167,8 @@ The proofs share these limits:
 - Its ancestors are its sources and their ancestors, and nothing else, and there are at most 100.
   They and its sources are listed once each, in order.
 - Nothing is drawn from a container that has an open report on it or on an ancestor.
-- Only a manager sets a limit. A grower only clears a report that they filed, by moving it, and only
-  if its container stays in quarantine.
+- Only a manager sets a limit. A grower only clears a report that they filed, by moving it to an
+  ancestor of its container.
 - A report with a `moved_from` is saved together with the clearance of that report, which was open,
   on another container, and had the same note. That change touches no other report.
 - No container is edited or removed. No report is removed, or changed except by being cleared once.
@@ -179,9 +179,8 @@ The proofs share these limits:
 These rules don't see the request, so they don't say that a route saves what was asked for and
 nothing more, or that it accepts anything at all.
 
-**Also proved of every route:** no request of a grower's takes any container out of quarantine. But
-a grower can move their report off a container that a second report holds, and clearing the second
-then frees it.
+**Also proved of every route:** no request of a grower's takes any container out of quarantine.
+Whatever a report held is still held by that report, or by the one that it was moved to.
 
 **Checked before each change is saved, but not proved:** no container or report is saved without a
 signed-in caller.
@@ -203,7 +202,7 @@ signed-in caller.
   nothing.
 - A move is accepted exactly when its report is open, the new container is another one that exists
   and has fewer than 100 open reports of its own, and the mover is a manager, or else filed the
-  report and leaves its container in quarantine.
+  report and moves it to an ancestor of its container.
 - A move that's accepted files the new report and clears the old one, under one name and time, and
   changes no other report. One that's refused changes nothing.
 

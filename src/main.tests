@@ -997,14 +997,18 @@ test "a grower's move never lifts a quarantine, whether it goes sideways or down
   })
 }
 
-test "a grower moves a report off a container that another report holds, but not the last one" {
-  other_on = each("j12", "p")
+test "a grower can't move a report off a container, whatever other report holds it" {
+  (other_on, other_by) = (each("j12", "p"), each("gus", "gwen", "mia"))
   with_twin_jars(() => {
-    (id, other) = (report("j12"), report(other_on))
-    moved = move(id, "j21", grower())
-    expect moved.status() == 201 and held_by("j12") == [other]
-    expect held_by("b").has(moved.text_at("id"))
-    expect is_refused(move(other, "j21", grower()), 403, "lifts_quarantine")
+    id = report("j12")
+    expect file_report(other_on, by: signed_in(other_by)).status() == 201
+    before = report_lists()
+    for to in ["j21", "a", "b", "m"] {
+      expect is_refused(move(id, to, grower()), 403, "lifts_quarantine")
+    }
+
+    expect report_lists() == before
+    expect move(id, "p", grower()).status() == 201
   })
 }
 
@@ -1496,14 +1500,13 @@ test "when two moves and a clearance race for a report, one wins, and a reader s
   })
 }
 
-test "when two growers race to move a container's last two reports, one of them stays" {
+test "when two growers race to move a container's two reports away, both stay" {
   with_twin_jars(() => {
     growers = [grower(), signed_in("gwen")]
     ids = growers.map(by => file_report("j12", by: by).text_at("id"))
     replies = simulate(only: [], () => tasks.map_index(2, i => move(ids[i], "j21", growers[i])))
-    (winner, loser) = if replies[0].status() == 201 { (0, 1) } else { (1, 0) }
-    expect is_refused(replies[loser], 403, "lifts_quarantine")
-    expect held_by("a") == [ids[loser]] and held_by("b") == [replies[winner].text_at("id")]
+    expect replies.all(reply => is_refused(reply, 403, "lifts_quarantine"))
+    expect held_by("a") == ids and held_by("b").is_empty()
   })
 }
 

@@ -122,7 +122,8 @@ pub fn move_report(edit state: State, id: Str, new_id: Str, to: Name, mover: Mov
       and old state.containers.has(to)
       and report.container != to
       and (old state).reports.rows_with(it => it.open_on, to).size() < 100
-      and (mover.is_manager or would_stay_held(old state, report.container, id, to)))
+      and (mover.is_manager
+        or (old state.containers.row(report.container) is some(from) and from.ancestors.has(to))))
 
   // It does both halves or neither, and changes no other report.
   claim if fails { identical(state, old state) }
@@ -148,7 +149,9 @@ pub fn move_report(edit state: State, id: Str, new_id: Str, to: Name, mover: Mov
   // A report's own container is on record, so this never hides an `unknown_container`.
   if was.container == to { fail Refusal.same_container }
   check_reportable(state, to)
-  if not mover.is_manager and not stays_held(state, was.container, id, to) {
+
+  // Only from an ancestor does the new report hold all that the old one did.
+  if not mover.is_manager and not descends_from(state, was.container, to) {
     fail Refusal.lifts_quarantine
   }
 
@@ -158,18 +161,8 @@ pub fn move_report(edit state: State, id: Str, new_id: Str, to: Name, mover: Mov
   moved
 }
 
-// Whether a container would still be in quarantine if its report `id` were moved to `to`. If so,
-// all of its descendants would be too.
-fn stays_held(state: State, label: Str, id: Str, to: Str) -> Bool {
-  claim result == would_stay_held(state, label, id, to)
-
-  state.containers.read(label, it => it.ancestors.has(to)) == true
-    or holds(state, label).any(other => other != id)
-}
-
-spec fn would_stay_held(state: State, label: Text, id: Text, to: Text) -> Bool {
-  (state.containers.row(label) is some(container) and container.ancestors.has(to))
-    or any other: Text { other != id and is_holding(state, other, label) }
+fn descends_from(state: State, label: Str, ancestor: Str) -> Bool {
+  state.containers.read(label, it => it.ancestors.has(ancestor)) == true
 }
 
 // `is_holding` trusts each container's list of ancestors. The next three proofs say what it comes

@@ -2,7 +2,7 @@
 // batch from the end of it, 100 open reports on every container of the line, and the longest labels
 // and notes. Then it kills the server, and checks that the last jar is still held by all 10,100
 // reports, that a mixed block is held by its 10,000, and that the lists miss nothing. Last, a
-// grower moves a report from under all of those.
+// grower moves a report up from under all of those, and a manager moves it to another block.
 import exec
 import io
 import json { Json }
@@ -94,19 +94,28 @@ fn report_everything(api: web.Client) -> List<Text> {
   ids
 }
 
-// Reports one mixed block, which has 10,000 holds already, and moves that report to another.
-fn move_report(grower: web.Client) {
-  (from, to) = (label(2000), label(2001))
+// Reports one mixed block, which has 10,000 holds already, and moves that report to the last of its
+// 100 ancestors, and from there to another block. `crowding` is a report on that ancestor, which is
+// cleared to make room.
+fn move_report(grower: web.Client, manager: web.Client, crowding: Str) {
+  (from, above, to) = (label(2000), label(generations - 1), label(2001))
   report = json.object().put("container", from).put("note", note).finish()
   id = grower.post_json<Filed>("/reports", report).id
-  moved = grower.post_json<Moved>("/reports/{id}/move", json.object().put("container", to).finish())
-  if moved.note != note or moved.moved_from != id { panic("the moved report is wrong") }
+  _ = manager.post_json<Filed>("/reports/{crowding}/clear", "\{}")
+  moved = move(manager, move(grower, id, above), to)
 
   left = grower.get_json<Container>("/containers/{from}").held_by
   reached = grower.get_json<Container>("/containers/{to}").held_by
-  if left.size != generations * reports_on_each or reached != left + [Filed { id: moved.id }] {
+  if left.size != generations * reports_on_each - 1 or reached != left + [Filed { id: moved }] {
     panic("the hold didn't move")
   }
+}
+
+// Returns the new report's id.
+fn move(by: web.Client, id: Str, to: Str) -> Text {
+  moved = by.post_json<Moved>("/reports/{id}/move", json.object().put("container", to).finish())
+  if moved.note != note or moved.moved_from != id { panic("the moved report is wrong") }
+  moved.id
 }
 
 fn main() {
@@ -136,6 +145,7 @@ fn main() {
   listed = whole_list<Filed>(api, "/reports?limit=200").map(it => copy it.id)
   if listed.sorted() != ids.sorted() { panic("a report isn't listed once") }
 
-  move_report(web.Client { site: web.site(url), auth: web.bearer_from_secret(grower_token, url) })
+  grower = web.Client { site: web.site(url), auth: web.bearer_from_secret(grower_token, url) }
+  move_report(grower, api, crowding: ids[(generations - 1) * reports_on_each])
   if exec.stop(server, :term, 10s) is not :exited(0) { panic("the server didn't stop cleanly") }
 }
