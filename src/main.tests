@@ -6,7 +6,7 @@ import server/access_test { Customer }
 import server/request_search
 import server/scenarios {
   Reply, TestClient, anonymous, as_user, checkpoint, kill, main_host, power_loss, reload_config,
-  start, wait, write_file,
+  remove_file, start, wait, write_file,
 }
 
 with scenarios
@@ -1022,8 +1022,12 @@ fn with_mixed_jars(scene: fn()) {
   })
 }
 
-test "a grower can't take back their report while someone else's holds the container" {
-  with_mixed_jars(() => { _ = move_only_upward() })
+test "a grower can't take back their report, and a removed manager can't clear it" {
+  with_mixed_jars(() => {
+    r1 = move_only_upward()
+    break_tokens_file(r1)
+    mend_tokens_file(r1)
+  })
 }
 
 // Returns the id of the first report on j12, which is left open.
@@ -1049,6 +1053,48 @@ fn move_only_upward() -> Text {
   expect r6.status() == 201 and r7.status() == 201 and quarantined() == ["j12", "j21", "m", "p"]
   expect open_ids() == [r7.text_at("id"), r4.text_at("id"), r1]
   r1
+}
+
+const bad_line_list = "mia 1 token-of-mia-for-tests\ngus 0 token-of-gus-for-tests\ngwen 0\n"
+const list_without_max = staff_list.replace("max 2 token-of-max-for-tests", "")
+
+fn break_tokens_file(r1: Str) {
+  write_file("tokens", bad_line_list)
+  expect_managers_stopped(r1)
+  for name in ["gwen", "mia"] {
+    expect file_report("j21", by: signed_in(name)).status() == 201
+  }
+
+  expect anonymous().get("/healthz").body == "ok"
+
+  remove_file("tokens")
+  expect_managers_stopped(r1)
+  write_file("tokens", "")
+  expect_managers_stopped(r1)
+}
+
+fn expect_managers_stopped(r1: Str) {
+  before = report_lists()
+  wait(5s)
+  for by in [signed_in("max"), signed_in("mia")] {
+    for reply in [
+      clear(r1, by),
+      clear("nope", by),
+      move(r1, "j21", by),
+      set_limit(by, "oyster", 9),
+    ] {
+      expect is_refused(reply, 503, "bad_tokens_file")
+    }
+  }
+
+  expect report_lists() == before
+  expect grower().get("/strains").int_at("items.0.generation_limit") == 4
+}
+
+fn mend_tokens_file(r1: Str) {
+  write_file("tokens", list_without_max)
+  wait(5s)
+  expect clear(r1, signed_in("max")).status() == 401 and clear(r1).status() == 200
 }
 
 test "a grower can't free a container by moving its report up and then away" {
