@@ -1463,6 +1463,115 @@ test "the server agrees with a plain model of the farm" (steps: Steps) {
   })
 }
 
+// What a tokens file says of mia, max and gwen. It also has gus, as a grower.
+type Role = Int where 0 <= it <= 2
+type Roles = [Role?; 3]
+const role_holders: [Str; 3] = ["mia", "max", "gwen"]
+
+type TokensFile =
+  | good(Roles)
+  | bad_line(Roles)
+  | unreadable(Roles)
+  | missing
+  | empty
+  | only_comments
+
+// An edit that keeps the file's size and time is one that the server can only see by reading it.
+data TokensEdit { file: TokensFile, keeps_size_and_time: Bool, stays_for_a_minute: Bool }
+type TokensEdits = List<TokensEdit> where it.size <= 4
+
+// Every list has the same size.
+fn list_of(roles: Roles) -> Text {
+  var list = "gus 0 token-of-gus-for-tests\n"
+  for i, name in role_holders {
+    start = if roles[i] is some(role) { "{name} {role}" } else { "# {name}" }
+    list.add("{start} token-of-{name}-for-tests\n")
+  }
+
+  list
+}
+
+fn put_tokens(file: TokensFile, keeps_time: Bool) {
+  contents: Text? = match file {
+    :good(roles) | :unreadable(roles) => list_of(roles)
+    :bad_line(roles) => list_of(roles).replace("gus 0", "gus x")
+    :missing => none
+    :empty => ""
+    :only_comments => "# nobody\n"
+  }
+
+  main_host().edit_disk(disk => {
+    disk.denied = if file is :unreadable(_) { ["tokens"] } else { [] }
+    match contents {
+      some(text) if keeps_time => disk.files["tokens"] = copy text.bytes
+      some(text) => disk.write_file("tokens", text)
+      none => _ = disk.files.swap_remove("tokens")
+    }
+  })
+}
+
+// Tries all that only a manager may do, and returns the statuses. Checks that the ledger changes
+// only if one of those requests succeeds.
+fn try_managing(name: Str) -> List<Int> {
+  (by, to_clear, to_move) = (signed_in(name), report("j12"), report("j12"))
+  before = report_lists() + [grower().get("/strains").body]
+  replies = [set_limit(by, "oyster", 9), clear(to_clear, by), move(to_move, "j21", by)]
+  if replies.all(reply => reply.status() >= 400) {
+    expect report_lists() + [grower().get("/strains").body] == before
+  }
+
+  expect replies.all(reply => reply.status() != 503 or reply.text_at("error") == "bad_tokens_file")
+  replies.map(reply => reply.status())
+}
+
+fn expect_rights(last_good: Roles, is_broken: Bool) {
+  for i, name in role_holders {
+    expected: List<Int> = match last_good[i] {
+      none => [401, 401, 401]
+      some(0) => [403, 403, 403]
+      some(_) => if is_broken { [503, 503, 503] } else { [200, 200, 201] }
+    }
+
+    expect try_managing(name) == expected
+    expect file_report("m", by: signed_in(name)).status()
+      == if last_good[i] is none { 401 } else { 201 }
+  }
+}
+
+test "whatever is done to the tokens file, only the managers in a good one can manage" (
+  edits: TokensEdits,
+) {
+  set_time_limit(5m)
+  with_mixed_jars(() => {
+    var last_good: Roles = [1, 2, 0], is_broken = false
+    for change in edits {
+      // Between two good files, such an edit is only seen on SIGHUP.
+      put_tokens(
+        change.file,
+        change.keeps_size_and_time and (is_broken or change.file is not :good(_)),
+      )
+      if change.file is :good(roles) {
+        // A mend doesn't hand a removed manager their rights back, even for a moment.
+        for i, name in role_holders {
+          if is_broken and (roles[i] is none or roles[i] == 0) {
+            expect try_managing(name).all(status => status >= 400)
+          }
+        }
+
+        last_good = roles
+      }
+
+      is_broken = change.file is not :good(_)
+      wait(5s)
+      expect_rights(last_good, is_broken)
+      if change.stays_for_a_minute {
+        wait(1m)
+        expect_rights(last_good, is_broken)
+      }
+    }
+  })
+}
+
 // With `only: []` there are no faults, and each run tries another order of the server's tasks.
 test "a transfer that races a report is either refused or held by it" {
   with_farm(() => {
