@@ -27,9 +27,19 @@
 16. A move changes no report but those two.
 17. Whatever a report holds stays held until a manager clears or moves that report, or whichever has
     replaced it.
+18. While the tokens file is broken, after its first five seconds, nobody sets a limit or lifts a
+    quarantine.
 
 ## Other rules
 - The service keeps one farm's ledger, and everyone with a token sees all of it.
+- A manager's request to set a limit, or to clear or move a report, is checked against the tokens
+  file as it is once the request has arrived. So `bad_tokens_file` starts at once, and so does the
+  401 or 403 for a manager who's removed or demoted. A change that passed is still saved if the file
+  breaks while a slow disk is syncing it.
+- `bad_tokens_file` is also given to a manager's repeat of a write under its key, and to a move that
+  they could have made as a grower.
+- A list of tokens that came from a pipe at the start is never read again, and never counts as
+  broken.
 - A label is never used again, so a jar that's washed and refilled needs a new one.
 - Any kind of container can seed any kind. Plate to plate, or block to plate, adds a generation like
   any other transfer.

@@ -9,9 +9,15 @@ Each line of the tokens file has a name, a role and a token. Role 0 is a grower,
 manager, who can also do all that a grower can. Changes to the file take effect within seconds, so
 replace it by renaming a new one over it.
 
-**After you remove someone, check that their token gets 401.** If the file is missing, has a bad
-line or lists nobody, the service logs `reload: failed`, and all the old tokens go on working. To
-remove everyone, leave just a blank line in the file, and send the service SIGHUP.
+**After you remove someone, check that their token gets 401.** The file is broken while it's missing
+or unreadable, has a bad line or lists nobody. The service then logs `reload: failed`, and:
+- Any manager's well-formed request to set a limit, or to clear or move a report, gets 503
+  `bad_tokens_file` and changes nothing. That comes before any 404 or 409.
+- Everything else works from the last good list, and `/healthz` still says `ok`. **So until the file
+  is mended, someone who was removed can still do a grower's work.**
+
+Within five seconds of being mended, the file is in use and managers can work again, with no
+restart. To remove everyone, leave just a blank line in the file, and send the service SIGHUP.
 
     stet build
     MANAGER=$(openssl rand -hex 16) GROWER=$(openssl rand -hex 16)
@@ -232,6 +238,7 @@ tested,** even for descendants.
 - Each list's order, its page sizes, and that following `next` reaches every item once.
 - Tokens, which roles count as a manager's, and that an entry's name and time are those of its HTTP
   request.
+- That managers are stopped while the tokens file is broken, and work again once it's mended.
 - Retries and simultaneous requests, and that each kind of write survives a crash, a power loss or a
   failing disk once it's acknowledged. That a crash never leaves part of a batch or a move.
 - That a report can be filed on a full disk.

@@ -12,20 +12,21 @@ import ./containers
 import ./reports
 import ./state { database }
 import ./strains
+import ./tokens_file
 
-fn add_routes(edit router: http.Router<Text>, tokens_file: Path) {
+fn add_routes(edit router: http.Router<Text>) {
   strains.add_routes(edit router)
   containers.add_routes(edit router)
   reports.add_routes(edit router)
   router.health("/healthz", () => true)
-  router.background(() => config.reload_tokens(tokens_file, 1s))
+  router.background(() => tokens_file.follow())
 }
 
 fn main() {
   system.private_file_modes()  // so that this machine's other users can't read what it saves
   host = settings.host("HOST") else "127.0.0.1"
   port = settings.port("PORT") else 8080
-  tokens_file = settings.path("TOKENS_FILE") else "tokens"
+  tokens_path = settings.path("TOKENS_FILE") else "tokens"
   http_config = http.Config {
     max_body: 65_536,
     staff_role: access.manager_role,
@@ -34,8 +35,10 @@ fn main() {
 
   // Check the settings first, since opening the data may upgrade it, and that can't be undone.
   http_config.validate(host)
-  var tokens = config.LiveTokensState.new(config.tokens_from_file(tokens_file))
-  with config.LiveTokens = edit tokens, saved_state.Store = database.open() {
+  var tokens = config.LiveTokensState.new(config.tokens_from_file(tokens_path))
+  with config.LiveTokens = edit tokens,
+      settings.Given = settings.give(tokens_file.Source(tokens_path)),
+      saved_state.Store = database.open() {
     cores.each(config.core_count(port), _ => {
       http.serve(
         host,
@@ -43,7 +46,7 @@ fn main() {
         http_config,
         access.sign_in,
         http.coded_errors,
-        router => add_routes(edit router, tokens_file),
+        add_routes,
         store: database.upkeep(),
       )
     })

@@ -76,7 +76,7 @@ test "a change to the tokens file takes effect without a restart" {
   })
 }
 
-test "a tokens file that has a bad line, or lists nobody, is ignored and logged" {
+test "a tokens file that has a bad line, or lists nobody, is logged, and stops managers" {
   contents = each("gus 0 token-of-gus-for-tests\ngwen grower token-of-gwen-for-tests\n", "", "\n")
   with_server(() => {
     wait(5s)
@@ -84,7 +84,18 @@ test "a tokens file that has a bad line, or lists nobody, is ignored and logged"
     write_file("tokens", contents)
     wait(5s)
     expect since.was_logged("reload: failed")
+    expect is_refused(set_limit(manager(), "oyster", 3), 503, "bad_tokens_file")
+    expect manager().get("/strains").status() == 200
+  })
+}
+
+test "a warning about the tokens file isn't logged again until the file changes" {
+  with_server(() => {
+    since = checkpoint()
+    write_file("tokens", "sam 0 short\n" + staff_list)
+    wait(30s)
     expect set_limit(manager(), "oyster", 3).status() == 201
+    expect since.log_lines().count(line => line.contains("can be guessed")) == 1
   })
 }
 
@@ -94,6 +105,94 @@ test "a blank line and SIGHUP sign everyone out" {
     wait(5s)
     expect set_limit(manager(), "oyster", 3).status() == 401
     expect grower().get("/strains").status() == 401
+  })
+}
+
+test "after everyone was signed out, a good file lets them in, and a blank one only breaks it" {
+  with_server(() => {
+    reload_config([("tokens", "\n".bytes)])
+    wait(5s)
+    write_file("tokens", staff_list)
+    wait(5s)
+    expect set_limit(manager(), "oyster", 3).status() == 201
+
+    write_file("tokens", "\n")
+    wait(5s)
+    expect is_refused(set_limit(manager(), "oyster", 3), 503, "bad_tokens_file")
+    expect grower().get("/strains").status() == 200
+
+    reload_config([])
+    wait(5s)
+    expect grower().get("/strains").status() == 401
+  })
+}
+
+test "a broken tokens file is a manager's first refusal after bad input, even on a repeat" {
+  with_farm(() => {
+    (cleared, own) = (report("j1"), file_report("j3", by: manager()).text_at("id"))
+    first = clear(cleared, with_key(manager(), 0))
+    remove_file("tokens")
+    wait(5s)
+
+    expect set_limit(manager(), "Oyster", 3).status() == 400
+    expect set_limit(manager(), "oyster", 101).status() == 400
+    expect manager().post("/reports/{own}/clear", `{"why":""}`).status() == 400
+    expect move(own, "J1").status() == 400
+    expect is_refused(clear(own, manager().with_header("idempotency-key", `""`)), 400, "odd_key")
+    refused = [
+      clear(cleared),
+      clear(cleared, with_key(manager(), 0)),
+      clear(own, with_key(manager(), 0)),
+      move("nope", "j1"),
+      move(own, "nothing"),
+      move(own, "j1"),
+      set_limit(with_key(manager(), 1), "enoki", 3),
+    ]
+
+    for reply in refused { expect is_refused(reply, 503, "bad_tokens_file") }
+
+    write_file("tokens", staff_list)
+    wait(5s)
+    expect clear(cleared, with_key(manager(), 0)).body == first.body
+    expect set_limit(with_key(manager(), 1), "enoki", 3).status() == 201
+  })
+}
+
+test "a grower's work goes on from the last good list while the tokens file is broken" {
+  with_farm(() => {
+    filed = file_report("j3", by: with_key(manager(), 0))
+    write_file("tokens", bad_line_list)
+    wait(5s)
+    for name in ["gwen", "max"] {
+      by = signed_in(name)
+      expect start_culture("{name}-plate", by: by).status() == 201
+      expect transfer("j2", "{name}-jar", by: by).status() == 201
+      expect batch(["j1", "j2"], ["{name}-mix"], by: by).status() == 201
+      expect by.get("/containers/b1").status() == 200
+    }
+
+    expect file_report("j3", by: with_key(manager(), 0)).body == filed.body
+    expect move(report("b1"), "j1", grower()).status() == 201
+  })
+}
+
+test "a manager is refused if the tokens file breaks while their request is arriving" {
+  with_farm(() => {
+    id = report("j1")
+    slow = manager().with_slow_body(20s).with_timeout(1m)
+    (replies, _) = tasks.all(
+      () => tasks.map_index(3, i => match i {
+        0 => clear(id, slow)
+        1 => move(id, "j2", slow)
+        else => set_limit(slow, "oyster", 9)
+      }),
+      () => {
+        wait(5s)
+        write_file("tokens", bad_line_list)
+      },
+    )
+
+    expect replies.all(reply => is_refused(reply, 503, "bad_tokens_file")) and held_by("b1") == [id]
   })
 }
 

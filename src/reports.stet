@@ -8,6 +8,7 @@ import ./paging { Page, Wanted }
 import ./quarantine
 import ./refusal { Refusal }
 import ./state { Clearance, database, Name, Note, Report, stamp, Stamp }
+import ./tokens_file
 
 pub fn add_routes(edit router: http.Router<Text>) {
   router.write("POST /reports", file_report)
@@ -76,6 +77,7 @@ fn show(_: Grower, request: Request, id: Str) -> ReportView {
 data NewClearance is Json { reason: Note = "" }
 
 fn clear_report(manager: Manager, request: Request, id: Str, new: NewClearance) -> Response {
+  tokens_file.confirm_manager(request, manager.id, manager.role)
   database.write(request, manager, (state, tx) => {
     clearance = Clearance { reason: new.reason, recorded: stamp(tx) }
     report = quarantine.clear_report(edit state, id, clearance) catch refusal {
@@ -89,6 +91,7 @@ fn clear_report(manager: Manager, request: Request, id: Str, new: NewClearance) 
 data NewPlace is Json { container: Name }
 
 fn move_report(grower: Grower, request: Request, id: Str, new: NewPlace) -> Response {
+  if grower.role >= manager_role { tokens_file.confirm_manager(request, grower.id, grower.role) }
   database.write(request, grower, (state, tx) => {
     new_id = tx.new_id()
     mover = quarantine.Mover { stamp: stamp(tx), is_manager: tx.role >= manager_role }
