@@ -1121,16 +1121,18 @@ fn with_mixed_jars(scene: fn()) {
   })
 }
 
-test "a grower can't take back their report, and a removed manager can't clear it" {
+test "a report can't be taken back, cleared by a removed manager or hidden by a false filter" {
   with_mixed_jars(() => {
-    r1 = move_only_upward()
+    (r1, r6) = move_only_upward()
     break_tokens_file(r1)
     mend_tokens_file(r1)
+    refuse_unknown_parameters()
+    accept_known_parameters(r6)
   })
 }
 
-// Returns the id of the first report on j12, which is left open.
-fn move_only_upward() -> Text {
+// Returns the ids of the first report on j12, which is left open, and of the newest cleared one.
+fn move_only_upward() -> (Text, Text) {
   (r1, r2) = (report("j12"), file_report("p", by: signed_in("gwen")).text_at("id"))
   expect is_refused(move(r1, "j21", grower()), 403, "lifts_quarantine")
   expect clear(r2).status() == 200
@@ -1151,7 +1153,7 @@ fn move_only_upward() -> Text {
   r7 = move(r6.text_at("id"), "p", grower())
   expect r6.status() == 201 and r7.status() == 201 and quarantined() == ["j12", "j21", "m", "p"]
   expect open_ids() == [r7.text_at("id"), r4.text_at("id"), r1]
-  r1
+  (r1, r6.text_at("id"))
 }
 
 const bad_line_list = "mia 1 token-of-mia-for-tests\ngus 0 token-of-gus-for-tests\ngwen 0\n"
@@ -1194,6 +1196,31 @@ fn mend_tokens_file(r1: Str) {
   write_file("tokens", list_without_max)
   wait(5s)
   expect clear(r1, signed_in("max")).status() == 401 and clear(r1).status() == 200
+}
+
+fn refuse_unknown_parameters() {
+  paths = [
+    "/containers?quarantined=false",
+    "/containers?quarantined",
+    "/reports?container=j12",
+    "/reports?Status=cleared",
+    "/containers/p/descendants?status=open",
+    "/strains?limit=1&name=oyster",
+    "/containers/p?limit=1",
+  ]
+
+  for path in paths { expect is_refused(grower().get(path), 400, "bad_request") }
+  expect anonymous().get(paths[0]).status() == 401
+
+  dry_run = grower().post("/cultures?dry_run=true", `{"label":"q","strain":"oyster"}`)
+  expect is_refused(dry_run, 400, "bad_request") and not is_on_record("q")
+}
+
+fn accept_known_parameters(r6: Str) {
+  expect column(grower().get("/containers?"), "label") == ["j12", "j21", "m", "p"]
+  expect column(grower().get("/containers?%6cimit=1&"), "label") == ["j12"]
+  expect column(grower().get("/reports?status=cleared&limit=1&cursor="), "id") == [r6]
+  expect anonymous().get("/healthz?x=1").body == "ok"
 }
 
 test "a grower can't free a container by moving its report up and then away" {
