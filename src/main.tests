@@ -6,7 +6,7 @@ import server/access_test { Customer }
 import server/request_search
 import server/scenarios {
   Reply, TestClient, anonymous, as_user, checkpoint, kill, main_host, power_loss, reload_config,
-  remove_file, start, wait, write_file,
+  remove_file, served_routes, start, stored_rows, wait, write_file,
 }
 
 with scenarios
@@ -2109,6 +2109,119 @@ test "a transfer that was refused is judged afresh when it's retried" {
     expect is_refused(transfer("j3", "new", by: with_key(grower(), 0)), 409, "quarantined")
     expect clear(id).status() == 200
     expect transfer("j3", "new", by: with_key(grower(), 0)).status() == 201
+  })
+}
+
+// The query parameters that README.md says a route takes.
+fn parameters_of(route: Str) -> List<Text> {
+  match route {
+    "GET /reports" => ["cursor", "limit", "status"]
+    "GET /strains" | "GET /containers" | "GET /containers/:label/descendants" => ["cursor", "limit"]
+    else => []
+  }
+}
+
+// Calls `visit` with each route but /healthz, its method and a path that it serves. A route that's
+// added later is covered too.
+fn each_route(visit: fn(Str, Str, Str)) {
+  id = report("j1")
+  routes = served_routes().filter(route => route.1 != "/healthz")
+  expect routes.size >= 13
+  for (method, pattern) in routes {
+    path = pattern.replace(":id", id).replace(":label", "j1").replace(":name", "oyster")
+    visit("{method} {pattern}", method, path)
+  }
+}
+
+// A body that the route would accept from a manager.
+fn body_for(route: Str) -> Str {
+  match route {
+    "PUT /strains/:name" => `{"generation_limit":9}`
+    "POST /cultures" => `{"label":"new","strain":"oyster"}`
+    "POST /transfers" => `{"source":"j2","label":"new","kind":"jar"}`
+    "POST /batches" => `{"sources":["j2"],"labels":["new"],"kind":"jar"}`
+    "POST /reports" | "POST /reports/:id/move" => `{"container":"j2"}`
+    "POST /reports/:id/clear" => `{}`
+    else => ""
+  }
+}
+
+type KnownName = cursor | limit | status
+type ShortName = List<u8> where 1 <= it.size <= 4
+
+type ParameterName =
+  | known(KnownName)
+  | capitals(KnownName)
+  | longer(KnownName, u8)
+  | other(ShortName)
+
+// The bits of `escaped` say which of the name's first letters are percent-encoded.
+data Parameter { name: ParameterName, escaped: u8, has_value: Bool, has_stray_ampersand: Bool }
+type Parameters = List<Parameter> where it.size <= 3
+
+fn Parameter.decoded_name(self) -> List<u8> {
+  match @name {
+    :known(known) => copy known.name.bytes
+    :capitals(known) => known.name.bytes.upper_ascii()
+    :longer(known, byte) => concat([known.name, [byte]])
+    :other(bytes) => bytes
+  }
+}
+
+// Its value is one that the parameter of that name accepts.
+fn Parameter.sent(self) -> Text {
+  var sent = if @has_stray_ampersand { "&" } else { "" }
+  for i, byte in @decoded_name() {
+    is_plain = byte.is_letter() and (@escaped >> i) & 1 == 0
+    sent.add(if is_plain { "{Char(byte)}" } else { "%{byte.hex(2)}" })
+  }
+
+  match @name {
+    :known(:limit) => "{sent}=1"
+    :known(:status) => "{sent}=open"
+    else => if @has_value { "{sent}=" } else { sent }
+  }
+}
+
+test "every route refuses just the query parameters that it doesn't take" (drawn: Parameters) {
+  set_time_limit(5m)
+  var parameters = List<Parameter>()
+  for it in drawn {
+    if not parameters.any(other => other.decoded_name() == it.decoded_name()) {
+      parameters.push(it)
+    }
+  }
+
+  query = parameters.map(it => it.sent()).join("&")
+  with_farm(() => {
+    each_route((route, method, path) => {
+      (taken, target, body) = (parameters_of(route), "{path}?{query}", body_for(route))
+      if parameters.all(it => taken.any(name => name.bytes == it.decoded_name())) {
+        expect manager().call(method, target, body).status() != 400
+        return
+      }
+
+      before = stored_rows()
+      for by in [manager(), grower()] {
+        refused = by.call(method, target, body)
+        expect is_refused(refused, 400, "bad_request")
+        expect KnownName.all.filter(it => refused.contains(it.name)).map(it => "{it}") == taken
+      }
+
+      expect signed_in("stranger").call(method, target, body).status() == 401
+      expect stored_rows() == before
+    })
+  })
+}
+
+// Whether a route takes the name or not, a request with a value that fits nothing can't pass.
+test "no route accepts a query parameter that it doesn't read" {
+  with_farm(() => {
+    each_route((route, method, path) => {
+      for query in ["cursor=%00", "limit=x", "status=x", "=x", "=", "?", "%zz", "%", "limit+=1"] {
+        expect manager().call(method, "{path}?{query}", body_for(route)).status() == 400
+      }
+    })
   })
 }
 
