@@ -29,6 +29,7 @@
     replaced it.
 18. While the tokens file is broken, after its first five seconds, nobody sets a limit or lifts a
     quarantine.
+19. No route but `/healthz` ever ignores a query parameter's name.
 
 ## Other rules
 - The service keeps one farm's ledger, and everyone with a token sees all of it.
@@ -40,6 +41,9 @@
   they could have made as a grower.
 - A list of tokens that came from a pipe at the start is never read again, and never counts as
   broken.
+- The 400 for an unknown query parameter comes after 401, and after the 404 or 405 for a path or a
+  method that has no route. It comes before every other refusal of the route, including a grower's
+  403. A value with no name, as in `?=x`, counts as an unknown parameter.
 - A label is never used again, so a jar that's washed and refilled needs a new one.
 - Any kind of container can seed any kind. Plate to plate, or block to plate, adds a generation like
   any other transfer.

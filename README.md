@@ -148,6 +148,10 @@ A move gets the first of these refusals that applies.
 - A list is `{"items": […], "next": …}`. Pass `next` as `?cursor=` for the following page. A page
   has 50 items, or up to 200 with `?limit=`. One with very large items may end early, so a list is
   only over when `next` is null.
+- The four lists take the query parameters `cursor` and `limit`, and `GET /reports` also takes
+  `status`. No other route takes any. A request with one that its route doesn't take gets 400
+  `bad_request`, and changes nothing. Names are compared after percent-decoding, and capitals matter.
+  A name with no value counts, but a bare `?` or a stray `&` doesn't. `/healthz` ignores its query.
 - A write that repeats one of its caller's `Idempotency-Key` headers within a day gets the first
   reply again, so it's safe to retry. A different request under that key gets 409 `key_reused`.
   Once memory is half full, a reply of over 2,000 bytes isn't kept, and its repeat gets 409
@@ -238,6 +242,7 @@ tested,** even for descendants.
 - Each list's order, its page sizes, and that following `next` reaches every item once.
 - Tokens, which roles count as a manager's, and that an entry's name and time are those of its HTTP
   request.
+- That every route refuses the query parameters that it doesn't take.
 - That managers are stopped while the tokens file is broken, and work again once it's mended.
 - Retries and simultaneous requests, and that each kind of write survives a crash, a power loss or a
   failing disk once it's acknowledged. That a crash never leaves part of a batch or a move.

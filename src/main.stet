@@ -9,6 +9,7 @@ import server/http
 import server/saved_state
 import ./access
 import ./containers
+import ./queries
 import ./reports
 import ./state { database }
 import ./strains
@@ -48,6 +49,7 @@ fn main() {
         http.coded_errors,
         add_routes,
         store: database.upkeep(),
+        order: queries.RefuseUnknown {},
       )
     })
   }

@@ -2214,11 +2214,38 @@ test "every route refuses just the query parameters that it doesn't take" (drawn
   })
 }
 
-// Whether a route takes the name or not, a request with a value that fits nothing can't pass.
+test "an unknown query parameter changes no refusal of a path or a method, and HEAD is like GET" {
+  with_farm(() => {
+    expect grower().get("/nothing?x=1").status() == 404
+    expect grower().delete("/containers?x=1").status() == 405
+    expect grower().call("HEAD", "/containers?limit=1", "").status() == 200
+    expect grower().call("HEAD", "/containers?x=1", "").status() == 400
+    expect grower().get("/containers/p1?&&").status() == 200
+    expect grower().get("/containers/p1?x").contains("takes no query parameters")
+  })
+}
+
+test "an unknown query parameter comes before a repeat's reply, and before a broken tokens file" {
+  with_farm(() => {
+    (id, by) = (report("j1"), with_key(manager(), 0))
+    expect by.post("/reports/{id}/clear?x", `{}`).status() == 400
+    expect by.post("/reports/{id}/clear", `{}`).status() == 200
+    expect by.post("/reports/{id}/clear?x", `{}`).status() == 400
+
+    remove_file("tokens")
+    wait(5s)
+    expect is_refused(manager().post("/reports/{id}/clear?x", `{}`), 400, "bad_request")
+  })
+}
+
+// Whether a route takes the name or not, a request with a value that fits nothing can't pass. Any
+// text will do as a cursor, so that's sent twice.
 test "no route accepts a query parameter that it doesn't read" {
   with_farm(() => {
     each_route((route, method, path) => {
-      for query in ["cursor=%00", "limit=x", "status=x", "=x", "=", "?", "%zz", "%", "limit+=1"] {
+      for query in [
+        "cursor=&cursor=", "limit=x", "status=x", "=x", "=", "?", "%zz", "%", "limit+=1",
+      ] {
         expect manager().call(method, "{path}?{query}", body_for(route)).status() == 400
       }
     })
