@@ -9,6 +9,9 @@ Each line of the tokens file has a name, a role and a token. Role 0 is a grower,
 manager, who can also do all that a grower can. Changes to the file take effect within seconds, so
 replace it by renaming a new one over it.
 
+**Never give a name to someone else,** even after its owner has left. Two lines with one name are
+one person, who can move the same reports and has the same idempotency keys.
+
 **After you remove someone, check that their token gets 401.** The file is broken while it's missing
 or unreadable, has a bad line or lists nobody. The service then logs `reload: failed`, and:
 - Any manager's well-formed request to set a limit, or to clear or move a report, gets 503
@@ -156,12 +159,15 @@ A move gets the first of these refusals that applies.
   reply again, so it's safe to retry. A different request under that key gets 409 `key_reused`.
   Once memory is half full, a reply of over 2,000 bytes isn't kept, and its repeat gets 409
   `already_done`.
+- A caller's 100,001st idempotency key in a day gets 429, even on a report. The report is accepted
+  without a key.
 - Only a `GET` shows a quarantine as it is now. A repeated write gets its first reply as it was, so
   it can say `"quarantined": false` of a container that's now held.
 - A refusal is `{"error": CODE, "message": …}`. A 404 has `unknown_strain`, `unknown_container` or
   `unknown_report`. A 409 has `label_taken`, `mixed_strains`, `quarantined`, `generation_limit`,
   `too_many_ancestors`, `too_many_reports`, `already_cleared` or `same_container`. Bad input gets
-  400, a bad token 401, and a grower who asks for what only a manager may do 403.
+  400, a bad token 401, and a grower who asks for what only a manager may do 403. A manager gets 503
+  `bad_tokens_file` for that while the tokens file is broken.
 
 ## What's proved and what's tested
 The proofs share these limits:

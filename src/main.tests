@@ -2103,6 +2103,16 @@ test "a key only stands for one person's one request, and for a day" {
   })
 }
 
+test "two tokens under one name share their reports and their keys" {
+  with_farm(() => {
+    write_file("tokens", "gus 0 token-of-second-for-tests\n" + staff_list)
+    wait(5s)
+    first = file_report("j1", by: with_key(grower(), 0))
+    expect file_report("j1", by: with_key(signed_in("second"), 0)).body == first.body
+    expect move(first.text_at("id"), "p1", signed_in("second")).status() == 201
+  })
+}
+
 test "a transfer that was refused is judged afresh when it's retried" {
   with_farm(() => {
     id = report("j1")
