@@ -153,8 +153,9 @@ A move gets the first of these refusals that applies.
   only over when `next` is null.
 - The four lists take the query parameters `cursor` and `limit`, and `GET /reports` also takes
   `status`. No other route takes any. A request with one that its route doesn't take gets 400
-  `bad_request`, and changes nothing. Names are compared after percent-decoding, and capitals matter.
-  A name with no value counts, but a bare `?` or a stray `&` doesn't. `/healthz` ignores its query.
+  `bad_request`, and changes nothing. Names are compared after percent-decoding, and capitals
+  matter. A name with no value counts, but a bare `?` or a stray `&` doesn't. `/healthz` ignores its
+  query.
 - A write that repeats one of its caller's `Idempotency-Key` headers within a day gets the first
   reply again, so it's safe to retry. A different request under that key gets 409 `key_reused`.
   Once memory is half full, a reply of over 2,000 bytes isn't kept, and its repeat gets 409

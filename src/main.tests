@@ -1111,7 +1111,7 @@ test "a grower can't move a report off a container, whatever other report holds 
   })
 }
 
-// The same plate and jars, with only the block m.
+// The plate p seeds j12 and j21, and the block m is mixed from both.
 fn with_mixed_jars(scene: fn()) {
   with_server(() => {
     expect set_limit(manager(), "oyster", 4).status() == 201 and start_culture("p").status() == 201

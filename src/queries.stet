@@ -24,8 +24,7 @@ pub RefuseUnknown is http.Order<Text> {
       method: Str = if route.method == "HEAD" { "GET" } else { route.method }
       taken = parameters_of("{method} {arrived.pattern(route)}")
       if not has_only(query, taken) {
-        // Only a stranger is refused first. For anyone else, `require_caller` would test their
-        // role.
+        // This gives a stranger 401. For anyone else, `require_caller` would test their role.
         if arrived.caller() is none { arrived.require_caller() }
         fail refusal(taken)
       }
