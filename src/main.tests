@@ -1111,77 +1111,67 @@ test "a grower can't move a report off a container, whatever other report holds 
   })
 }
 
-// The plate p seeds j12 and j21, and the block m is mixed from both.
-fn with_mixed_jars(scene: fn()) {
-  with_server(() => {
-    expect set_limit(manager(), "oyster", 4).status() == 201 and start_culture("p").status() == 201
-    for jar in ["j12", "j21"] { expect transfer("p", jar).status() == 201 }
-    expect batch(["j12", "j21"], ["m"]).status() == 201
-    scene()
+test "a grower can't take back a report, and can only move it up, through any source" {
+  with_twin_jars(() => {
+    (first, gwens) = (report("j12"), file_report("p", by: signed_in("gwen")).text_at("id"))
+    expect is_refused(move(first, "j21", grower()), 403, "lifts_quarantine")
+    expect clear(gwens).status() == 200
+    expect quarantined() == ["a", "j12", "m"]
+    expect held_by("j12") == [first] and held_by("m") == [first]
+    expect is_refused(transfer("j12", "new"), 409, "quarantined")
+
+    second = report("j12")
+    for to in ["j21", "m"] {
+      expect is_refused(move(second, to, grower()), 403, "lifts_quarantine")
+    }
+
+    expect is_refused(move(second, "p", signed_in("gwen")), 403, "forbidden")
+    sideways = move(second, "j21")
+    expect sideways.status() == 201 and quarantined() == ["a", "b", "j12", "j21", "m"]
+
+    // j12 is a source of m, but isn't its parent.
+    expect grower().get("/containers/m").text_at("parent") == "j21"
+    to_jar = move(report("m"), "j12", grower())
+    to_plate = move(to_jar.text_at("id"), "p", grower())
+    expect to_jar.status() == 201 and to_plate.status() == 201
+    expect quarantined() == ["a", "b", "j12", "j21", "m", "p"]
+    expect open_ids() == [to_plate.text_at("id"), sideways.text_at("id"), first]
   })
-}
-
-test "a report can't be taken back, cleared by a removed manager or hidden by a false filter" {
-  with_mixed_jars(() => {
-    (r1, r6) = move_only_upward()
-    break_tokens_file(r1)
-    mend_tokens_file(r1)
-    refuse_unknown_parameters()
-    accept_known_parameters(r6)
-  })
-}
-
-// Returns the ids of the first report on j12, which is left open, and of the newest cleared one.
-fn move_only_upward() -> (Text, Text) {
-  (r1, r2) = (report("j12"), file_report("p", by: signed_in("gwen")).text_at("id"))
-  expect is_refused(move(r1, "j21", grower()), 403, "lifts_quarantine")
-  expect clear(r2).status() == 200
-  expect quarantined() == ["j12", "m"] and held_by("j12") == [r1] and held_by("m") == [r1]
-  expect is_refused(transfer("j12", "new"), 409, "quarantined")
-
-  r3 = report("j12")
-  for to in ["j21", "m"] {
-    expect is_refused(move(r3, to, grower()), 403, "lifts_quarantine")
-  }
-
-  expect is_refused(move(r3, "p", signed_in("gwen")), 403, "forbidden")
-  r4 = move(r3, "j21")
-  expect r4.status() == 201 and quarantined() == ["j12", "j21", "m"]
-
-  expect grower().get("/containers/m").text_at("parent") == "j21"
-  r6 = move(report("m"), "j12", grower())
-  r7 = move(r6.text_at("id"), "p", grower())
-  expect r6.status() == 201 and r7.status() == 201 and quarantined() == ["j12", "j21", "m", "p"]
-  expect open_ids() == [r7.text_at("id"), r4.text_at("id"), r1]
-  (r1, r6.text_at("id"))
 }
 
 const bad_line_list = "mia 1 token-of-mia-for-tests\ngus 0 token-of-gus-for-tests\ngwen 0\n"
 const list_without_max = staff_list.replace("max 2 token-of-max-for-tests", "")
 
-fn break_tokens_file(r1: Str) {
-  write_file("tokens", bad_line_list)
-  expect_managers_stopped(r1)
-  for name in ["gwen", "mia"] {
-    expect file_report("j21", by: signed_in(name)).status() == 201
-  }
+test "a removed manager can't clear a report while the tokens file is broken, or once it's mended" {
+  with_twin_jars(() => {
+    id = report("j12")
+    write_file("tokens", bad_line_list)
+    expect_managers_stopped(id)
+    for name in ["gwen", "mia"] {
+      expect file_report("j21", by: signed_in(name)).status() == 201
+    }
 
-  expect anonymous().get("/healthz").body == "ok"
+    expect anonymous().get("/healthz").body == "ok"
 
-  remove_file("tokens")
-  expect_managers_stopped(r1)
-  write_file("tokens", "")
-  expect_managers_stopped(r1)
+    remove_file("tokens")
+    expect_managers_stopped(id)
+    write_file("tokens", "")
+    expect_managers_stopped(id)
+
+    write_file("tokens", list_without_max)
+    wait(5s)
+    expect clear(id, signed_in("max")).status() == 401 and clear(id).status() == 200
+  })
 }
 
-fn expect_managers_stopped(r1: Str) {
+fn expect_managers_stopped(open_id: Str) {
   before = report_lists()
   wait(5s)
   for by in [signed_in("max"), signed_in("mia")] {
     for reply in [
-      clear(r1, by),
+      clear(open_id, by),
       clear("nope", by),
-      move(r1, "j21", by),
+      move(open_id, "j21", by),
       set_limit(by, "oyster", 9),
     ] {
       expect is_refused(reply, 503, "bad_tokens_file")
@@ -1192,13 +1182,7 @@ fn expect_managers_stopped(r1: Str) {
   expect grower().get("/strains").int_at("items.0.generation_limit") == 4
 }
 
-fn mend_tokens_file(r1: Str) {
-  write_file("tokens", list_without_max)
-  wait(5s)
-  expect clear(r1, signed_in("max")).status() == 401 and clear(r1).status() == 200
-}
-
-fn refuse_unknown_parameters() {
+test "a filter or an option that doesn't exist is refused, and not ignored" {
   paths = [
     "/containers?quarantined=false",
     "/containers?quarantined",
@@ -1209,18 +1193,25 @@ fn refuse_unknown_parameters() {
     "/containers/p?limit=1",
   ]
 
-  for path in paths { expect is_refused(grower().get(path), 400, "bad_request") }
-  expect anonymous().get(paths[0]).status() == 401
+  with_twin_jars(() => {
+    for path in paths { expect is_refused(grower().get(path), 400, "bad_request") }
+    expect anonymous().get(paths[0]).status() == 401
 
-  dry_run = grower().post("/cultures?dry_run=true", `{"label":"q","strain":"oyster"}`)
-  expect is_refused(dry_run, 400, "bad_request") and not is_on_record("q")
+    dry_run = grower().post("/cultures?dry_run=true", `{"label":"q","strain":"oyster"}`)
+    expect is_refused(dry_run, 400, "bad_request") and not is_on_record("q")
+  })
 }
 
-fn accept_known_parameters(r6: Str) {
-  expect column(grower().get("/containers?"), "label") == ["j12", "j21", "m", "p"]
-  expect column(grower().get("/containers?%6cimit=1&"), "label") == ["j12"]
-  expect column(grower().get("/reports?status=cleared&limit=1&cursor="), "id") == [r6]
-  expect anonymous().get("/healthz?x=1").body == "ok"
+test "a query may be empty or percent-encoded, and /healthz ignores its own" {
+  with_twin_jars(() => {
+    (older, newer, _) = (report("j12"), report("j21"), report("p"))
+    expect clear(older).status() == 200 and clear(newer).status() == 200
+
+    expect column(grower().get("/containers?"), "label") == ["a", "b", "j12", "j21", "m", "p"]
+    expect column(grower().get("/containers?%6cimit=1&"), "label") == ["a"]
+    expect column(grower().get("/reports?status=cleared&limit=1&cursor="), "id") == [newer]
+    expect anonymous().get("/healthz?x=1").body == "ok"
+  })
 }
 
 test "a grower can't free a container by moving its report up and then away" {
@@ -1668,7 +1659,7 @@ test "whatever is done to the tokens file, only the managers in a good one can m
   edits: TokensEdits,
 ) {
   set_time_limit(5m)
-  with_mixed_jars(() => {
+  with_twin_jars(() => {
     var last_good: Roles = [1, 2, 0], is_broken = false
     for change in edits {
       // Between two good files, such an edit is only seen on SIGHUP.
