@@ -198,26 +198,13 @@ test "a manager is refused if the tokens file breaks while their request is arri
 
 test "a manager who loses that role while their request is arriving doesn't lift a quarantine" {
   contents = each("gus 0 token-of-gus-for-tests\n", staff_list.replace("mia 1", "mia 0"))
+  is_move = each(false, true)
   with_farm(() => {
-    id = report("j1")
+    // She moves her own report, which she could still ask to do as a grower.
+    id = file_report("j1", by: if is_move { manager() } else { grower() }).text_at("id")
+    slow = manager().with_slow_body(20s).with_timeout(1m)
     (reply, _) = tasks.all(
-      () => clear(id, manager().with_slow_body(20s).with_timeout(1m)),
-      () => {
-        wait(5s)
-        write_file("tokens", contents)
-      },
-    )
-
-    expect reply.status() == 503 and held_by("b1") == [id]
-  })
-}
-
-test "a manager who loses that role while their move is arriving doesn't lift a quarantine" {
-  contents = each("gus 0 token-of-gus-for-tests\n", staff_list.replace("mia 1", "mia 0"))
-  with_farm(() => {
-    id = file_report("j1", by: manager()).text_at("id")
-    (reply, _) = tasks.all(
-      () => move(id, "j2", manager().with_slow_body(20s).with_timeout(1m)),
+      () => if is_move { move(id, "j2", slow) } else { clear(id, slow) },
       () => {
         wait(5s)
         write_file("tokens", contents)
@@ -978,13 +965,13 @@ fn with_twin_jars(scene: fn()) {
 
 test "a report is moved in one step, and its holds, both lists and a restart follow it" {
   with_twin_jars(() => {
-    (r1, r2) = move_to_other_jar()
-    refuse_bad_moves(r1, r2)
-    r5 = move_own_report(r3: move_again_under_key(r2))
+    (on_j12, on_j21) = move_to_other_jar()
+    refuse_bad_moves(on_j12, on_j21)
+    own = move_own_report(on_b: move_again_under_key(on_j21))
 
     for _ in 0..100 { _ = report("j12") }
-    expect is_refused(move(r5, "j12"), 409, "too_many_reports")
-    expect open_ids().has(r5) and held_by("b") == [r5]
+    expect is_refused(move(own, "j12"), 409, "too_many_reports")
+    expect open_ids().has(own) and held_by("b") == [own]
 
     before = report_lists() + every_page()
     kill()
@@ -996,20 +983,22 @@ test "a report is moved in one step, and its holds, both lists and a restart fol
 // Returns the ids of the old report and the new one.
 fn move_to_other_jar() -> (Text, Text) {
   filed = file_report("j12", "green mold")
-  r1 = filed.text_at("id")
+  on_j12 = filed.text_at("id")
   expect filed.json_at("moved_from") == "null"
 
   wait(1h)
   sent = checkpoint().at
-  moved = move(r1, "j21")
-  r2 = moved.text_at("id")
-  expect moved.status() == 201 and r2 != r1 and grower().get("/reports/{r2}").body == moved.body
+  moved = move(on_j12, "j21")
+  on_j21 = moved.text_at("id")
+  expect moved.status() == 201
+    and on_j21 != on_j12
+    and grower().get("/reports/{on_j21}").body == moved.body
   expect moved.text_at("container") == "j21" and moved.text_at("note") == "green mold"
-  expect moved.text_at("moved_from") == r1 and moved.json_at("clearance") == "null"
+  expect moved.text_at("moved_from") == on_j12 and moved.json_at("clearance") == "null"
   expect moved.text_at("filed.by") == "mia"
   expect sent <= time_at(moved, "filed.at").ms() <= checkpoint().at
 
-  cleared = grower().get("/reports/{r1}")
+  cleared = grower().get("/reports/{on_j12}")
   for field in ["container", "note", "filed", "moved_from"] {
     expect cleared.json_at(field) == filed.json_at(field)
   }
@@ -1018,41 +1007,41 @@ fn move_to_other_jar() -> (Text, Text) {
   expect cleared.json_at("clearance.recorded") == moved.json_at("filed")
   expect quarantined() == ["b", "j21", "m"]
   expect grower().get("/containers/m").json_at("held_by")
-    == `[{"id":"` + r2 + `","container":"j21","filed":` + moved.json_at("filed") + `}]`
-  expect open_ids() == [r2] and cleared_ids() == [r1]
-  (r1, r2)
+    == `[{"id":"` + on_j21 + `","container":"j21","filed":` + moved.json_at("filed") + `}]`
+  expect open_ids() == [on_j21] and cleared_ids() == [on_j12]
+  (on_j12, on_j21)
 }
 
-fn refuse_bad_moves(r1: Str, r2: Str) {
+fn refuse_bad_moves(on_j12: Str, on_j21: Str) {
   before = report_lists()
   expect is_refused(move("nope", "zz"), 404, "unknown_report")
-  expect is_refused(move(r1, "zz"), 409, "already_cleared")
-  expect is_refused(move(r2, "zz"), 404, "unknown_container")
-  expect is_refused(move(r2, "j21"), 409, "same_container")
-  expect move(r2, "J12").status() == 400
+  expect is_refused(move(on_j12, "zz"), 409, "already_cleared")
+  expect is_refused(move(on_j21, "zz"), 404, "unknown_container")
+  expect is_refused(move(on_j21, "j21"), 409, "same_container")
+  expect move(on_j21, "J12").status() == 400
   expect report_lists() == before
 }
 
 // Returns the id of the grower's report on b.
-fn move_again_under_key(r2: Str) -> Text {
-  r3 = report("b")
+fn move_again_under_key(on_j21: Str) -> Text {
+  on_b = report("b")
   by = manager().with_header("idempotency-key", "k")
-  moved = move(r2, "a", by)
+  moved = move(on_j21, "a", by)
   expect moved.status() == 201
-  expect moved.text_at("moved_from") == r2 and moved.text_at("note") == "green mold"
+  expect moved.text_at("moved_from") == on_j21 and moved.text_at("note") == "green mold"
 
-  again = move(r2, "a", by)
+  again = move(on_j21, "a", by)
   expect again.status() == 201 and again.body == moved.body
-  expect quarantined() == ["a", "b"] and held_by("b") == [r3]
-  expect open_ids() == [moved.text_at("id"), r3]
-  r3
+  expect quarantined() == ["a", "b"] and held_by("b") == [on_b]
+  expect open_ids() == [moved.text_at("id"), on_b]
+  on_b
 }
 
 // Returns the new report's id.
-fn move_own_report(r3: Str) -> Text {
-  expect is_refused(move(r3, "j21", signed_in("gwen")), 403, "forbidden")
-  expect is_refused(move(r3, "zz", grower()), 404, "unknown_container")
-  moved = move(r3, "j21", grower())
+fn move_own_report(on_b: Str) -> Text {
+  expect is_refused(move(on_b, "j21", signed_in("gwen")), 403, "forbidden")
+  expect is_refused(move(on_b, "zz", grower()), 404, "unknown_container")
+  moved = move(on_b, "j21", grower())
   expect moved.status() == 201 and moved.text_at("filed.by") == "gus"
   expect quarantined() == ["a", "b", "j21", "m"] and held_by("b") == [moved.text_at("id")]
   moved.text_at("id")
