@@ -1,37 +1,20 @@
 // These tests run the real server on a simulated network, disk and clock.
 import json
 import tasks
-import time
 import server/access_test { Customer }
 import server/request_search
 import server/scenarios {
-  Reply, TestClient, anonymous, as_user, checkpoint, kill, main_host, power_loss, reload_config,
-  remove_file, served_routes, start, stored_rows, wait, write_file,
+  Reply, TestClient, anonymous, checkpoint, kill, main_host, power_loss, reload_config, remove_file,
+  served_routes, start, stored_rows, wait, write_file,
+}
+import ./scenes/helpers {
+  batch, clear, cleared_ids, column, descendants, every_page, file_report, grower, held_by,
+  is_batch_refused, is_on_record, is_refused, manager, move, numbered, open_ids, pages, quarantined,
+  report, report_lists, set_limit, signed_in, staff_list, start_culture, time_at, transfer,
+  whole_column, with_farm, with_key, with_server, with_twin_jars,
 }
 
 with scenarios
-
-const staff_list = """
-  gus 0 token-of-gus-for-tests
-  gwen 0 token-of-gwen-for-tests
-  mia 1 token-of-mia-for-tests
-  max 2 token-of-max-for-tests
-  """
-
-fn with_server(scene: fn()) {
-  scenarios.run(main, files: [("tokens", staff_list.bytes)], scene)
-}
-
-fn signed_in(name: Str) -> TestClient {
-  as_user(name).with_header("authorization", "Bearer token-of-{name}-for-tests")
-}
-
-fn grower() -> TestClient { signed_in("gus") }
-fn manager() -> TestClient { signed_in("mia") }
-
-fn set_limit(client: TestClient, strain: Str, limit: Int) -> Reply {
-  client.put("/strains/{strain}", json.object().put("generation_limit", limit).finish())
-}
 
 test "a manager creates a strain, and can change its limit after a crash" {
   with_server(() => {
@@ -215,14 +198,6 @@ test "a manager who loses that role while their request is arriving doesn't lift
   })
 }
 
-fn start_culture(label: Str, strain: Str = "oyster", by: TestClient = grower()) -> Reply {
-  by.post("/cultures", json.object().put("label", label).put("strain", strain).finish())
-}
-
-fn is_refused(reply: Reply, status: Int, code: Str) -> Bool {
-  reply.status() == status and reply.text_at("error") == code
-}
-
 test "a culture starts on a plate at generation 0, which every grower can see" {
   with_server(() => {
     _ = set_limit(manager(), "oyster", 3)
@@ -246,31 +221,6 @@ test "a culture needs a known strain, and a label that's well formed and free" {
 
     expect start_culture("p".repeat(64)).status() == 201
     expect is_refused(start_culture("p".repeat(64)), 409, "label_taken")
-  })
-}
-
-fn transfer(source: Str, label: Str, kind: Str = "jar", by: TestClient = grower()) -> Reply {
-  by.post(
-    "/transfers",
-    json.object().put("source", source).put("label", label).put("kind", kind).finish(),
-  )
-}
-
-// p1 ─┬─ j1 ── j3 ── b1      The limit is 3, which b1 has reached.
-//     └─ j2 ── b2
-fn with_farm(scene: fn()) {
-  with_server(() => {
-    expect set_limit(manager(), "oyster", 3).status() == 201
-    expect start_culture("p1").status() == 201
-    for (source, label) in [("p1", "j1"), ("p1", "j2"), ("j1", "j3")] {
-      expect transfer(source, label).status() == 201
-    }
-
-    for (source, label) in [("j3", "b1"), ("j2", "b2")] {
-      expect transfer(source, label, "block").status() == 201
-    }
-
-    scene()
   })
 }
 
@@ -306,21 +256,6 @@ test "a transfer is held to the limit that its own strain has at the time" {
     expect is_refused(transfer("p1", "newer"), 409, "generation_limit")
     expect grower().get("/containers/new").status() == 200
   })
-}
-
-fn file_report(label: Str, note: Str = "green mold", by: TestClient = grower()) -> Reply {
-  by.post("/reports", json.object().put("container", label).put("note", note).finish())
-}
-
-// Files a report, and returns its id.
-fn report(label: Str) -> Text { file_report(label).text_at("id") }
-
-// The ids of the reports that a grower is shown as holding a container.
-fn held_by(label: Str) -> List<Text> {
-  shown = grower().get("/containers/{label}")
-  ids = List.filled_by(Size(shown.int_at("held_by.size")), i => shown.text_at("held_by.{i}.id"))
-  expect shown.json_at("quarantined") == "{not ids.is_empty()}"
-  ids
 }
 
 test "a report holds its container and the descendants that were entered earlier" {
@@ -390,10 +325,6 @@ test "a container has at most 100 open reports of its own" {
   })
 }
 
-fn clear(id: Str, by: TestClient = manager()) -> Reply {
-  by.post("/reports/{id}/clear", `{"reason":"retested clean"}`)
-}
-
 test "only a manager lifts a quarantine, and the report stays on record" {
   with_farm(() => {
     id = report("j1")
@@ -448,10 +379,6 @@ test "a later report also holds what was seeded after a clearance" {
     again = report("j1")
     expect held_by("new") == [again]
   })
-}
-
-fn time_at(reply: Reply, path: Str) -> Moment {
-  time.parse(reply.text_at(path)) else panic("{path} isn't a time")
 }
 
 // Makes a write as `name`, an hour after the last one. Checks that the stamp at `path` in the reply
@@ -549,11 +476,6 @@ test "a report that was filed afresh has a moved_from of null, but not as a hold
   })
 }
 
-// One field of each item on a page.
-fn column(page: Reply, field: Str) -> List<Text> {
-  List.filled_by(Size(page.int_at("items.size")), i => page.text_at("items.{i}.{field}"))
-}
-
 test "strains are listed by name" {
   with_farm(() => {
     _ = set_limit(manager(), "enoki", 2)
@@ -593,22 +515,6 @@ test "open and cleared reports are listed apart, newest first" {
   })
 }
 
-// Returns the pages of a list from `cursor` on, by following `next`. `path` has a query string.
-fn pages(path: Str, cursor: Str = "") -> List<Reply> {
-  var found: List<Reply> = [grower().get("{path}&cursor={cursor}")]
-  while found.last() is some(page) and page.json_at("next") != "null" {
-    expect found.size < 100  // A cursor that didn't move on would go round forever.
-    found.push(grower().get("{path}&cursor={page.text_at("next")}"))
-  }
-
-  found
-}
-
-// One field of every item in a list.
-fn whole_column(path: Str, field: Str, cursor: Str = "") -> List<Text> {
-  pages(path, cursor).flat_map(page => column(page, field))
-}
-
 // Checks a list of 205 items with the usual page size, the largest, and one that divides it evenly.
 fn expect_paged(path: Str, field: Str, expected: [Text]) {
   cases: List<(Text, List<Int>)> = [
@@ -624,10 +530,6 @@ fn expect_paged(path: Str, field: Str, expected: [Text]) {
   }
 
   for limit in [0, 201] { expect grower().get("{path}&limit={limit}").status() == 400 }
-}
-
-fn numbered(prefix: Str, count: Size) -> List<Text> {
-  List.filled_by(count, i => "{prefix}{i.zero_pad(3)}")
 }
 
 test "following next reaches every descendant once, and each is shown in quarantine" {
@@ -753,38 +655,6 @@ fn expect_containers(family: List<Text>) {
 fn expect_reports(open: Text, cleared: [Text]) {
   expect whole_column("/reports?status=cleared&limit=200", "id") == cleared.reversed()
   expect whole_column("/reports?", "id") == [open]
-}
-
-fn batch(sources: [Text], labels: [Text], kind: Str = "block", by: TestClient = grower()) -> Reply {
-  body = json.object().put("sources", sources).put("labels", labels).put("kind", kind)
-  by.post("/batches", body.finish())
-}
-
-fn is_batch_refused(reply: Reply, status: Int, code: Str, at_fault: List<Text>) -> Bool {
-  is_refused(reply, status, code) and reply.json_at("at_fault") == json.encode(at_fault)
-}
-
-fn is_on_record(label: Str) -> Bool {
-  status = grower().get("/containers/{label}").status()
-  expect status == 200 or status == 404
-  status == 200
-}
-
-fn descendants(label: Str) -> List<Text> {
-  whole_column("/containers/{label}/descendants?limit=200", "label")
-}
-
-// The labels of all the containers that are in quarantine.
-fn quarantined() -> List<Text> {
-  pages("/containers?limit=200").flat_map(page => {
-    (labels, flags) = (column(page, "label"), column(page, "quarantined"))
-    var held = List<Text>()
-    for i, label in labels {
-      if flags[i] == "true" { held.push(label) }
-    }
-
-    held
-  })
 }
 
 test "batches mix their sources, and reports, limits and a restart follow every one" {
@@ -921,45 +791,10 @@ fn mix_most_ancestors() {
   expect quarantined() == (blocks + ["b1", "t", "r7", "r7-1", "r7-2", "r7-3", "r7-4"]).sorted()
 }
 
-// Every container's page, and the pages of its descendants.
-fn every_page() -> List<Text> {
-  whole_column("/containers?limit=200", "label").flat_map(label => {
-    family = pages("/containers/{label}/descendants?limit=200").map(page => copy page.body)
-    family + [grower().get("/containers/{label}").body]
-  })
-}
-
 test "a name that's both a source and a label is either unknown or taken" {
   with_farm(() => {
     expect is_batch_refused(batch(["j1", "new"], ["new"]), 404, "unknown_container", ["new"])
     expect is_batch_refused(batch(["j1", "j2"], ["new", "j2"]), 409, "label_taken", ["j2"])
-  })
-}
-
-fn move(id: Str, to: Str, by: TestClient = manager()) -> Reply {
-  by.post("/reports/{id}/move", json.object().put("container", to).finish())
-}
-
-fn open_ids() -> List<Text> { whole_column("/reports?limit=200", "id") }
-fn cleared_ids() -> List<Text> { whole_column("/reports?status=cleared&limit=200", "id") }
-
-// The pages of both lists of reports.
-fn report_lists() -> List<Text> {
-  (pages("/reports?") + pages("/reports?status=cleared")).map(page => copy page.body)
-}
-
-// p ─┬─ j12 ── a      The block m is mixed from both jars.
-//    └─ j21 ── b
-fn with_twin_jars(scene: fn()) {
-  with_server(() => {
-    expect set_limit(manager(), "oyster", 4).status() == 201 and start_culture("p").status() == 201
-    for jar in ["j12", "j21"] { expect transfer("p", jar).status() == 201 }
-    for (jar, block) in [("j12", "a"), ("j21", "b")] {
-      expect transfer(jar, block, "block").status() == 201
-    }
-
-    expect batch(["j12", "j21"], ["m"]).status() == 201
-    scene()
   })
 }
 
@@ -1820,10 +1655,6 @@ test "a container's page that's read during a report and a clearance shows one m
     expect replies[0].status() == 200 and held_by("b1") == [replies[1].text_at("id")]
     expect replies[2].json_at("quarantined") == "{replies[2].int_at("held_by.size") > 0}"
   })
-}
-
-fn with_key(client: TestClient, key: Int) -> TestClient {
-  client.with_header("idempotency-key", "key-{key}")
 }
 
 fn file_report_once(key: Int) -> Reply {
