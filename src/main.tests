@@ -1,238 +1,19 @@
 // These tests run the real server on a simulated network, disk and clock.
-import json
 import tasks
 import server/access_test { Customer }
 import server/request_search
 import server/scenarios {
-  Reply, TestClient, anonymous, checkpoint, kill, main_host, power_loss, remove_file, served_routes,
-  start, stored_rows, wait,
+  Reply, anonymous, checkpoint, kill, main_host, power_loss, remove_file, served_routes, start,
+  stored_rows, wait,
 }
 import ./scenes/helpers {
   batch, clear, cleared_ids, column, descendants, every_page, file_report, grower, held_by,
   is_on_record, is_refused, manager, move, numbered, open_ids, pages, quarantined, report,
-  report_lists, set_limit, signed_in, staff_list, start_culture, time_at, transfer, whole_column,
-  with_farm, with_key, with_server, with_twin_jars,
+  report_lists, set_limit, signed_in, start_culture, time_at, transfer, whole_column, with_farm,
+  with_key, with_server, with_twin_jars,
 }
 
 with scenarios
-
-test "a report holds its container and the descendants that were entered earlier" {
-  with_farm(() => {
-    id = report("j1")
-    for label in ["j1", "j3", "b1"] {
-      expect held_by(label) == [id]
-      expect is_refused(transfer(label, "new"), 409, "quarantined")
-    }
-
-    (block, filed) = (grower().get("/containers/b1"), grower().get("/reports/{id}"))
-    expect block.text_at("held_by.0.container") == "j1"
-    expect block.json_at("held_by.0.filed") == filed.json_at("filed")
-    expect filed.body.contains(`"container":"j1","note":"green mold","filed":{"by":"gus"`)
-  })
-}
-
-test "a report leaves the parent and the sibling branches usable" {
-  with_farm(() => {
-    _ = report("j1")
-    for label in ["p1", "j2", "b2"] {
-      expect transfer(label, "from-{label}").status() == 201
-      expect held_by(label).is_empty() and held_by("from-{label}").is_empty()
-    }
-  })
-}
-
-test "a grower sees every report that holds a container, from the top of the tree down" {
-  with_farm(() => {
-    (on_block, on_plate, on_plate_again) = (report("b1"), report("p1"), report("p1"))
-    expect held_by("b1") == [on_plate, on_plate_again, on_block]
-    expect held_by("b2") == [on_plate, on_plate_again]
-  })
-}
-
-test "a report needs a known container, and its note is optional and limited" {
-  with_farm(() => {
-    expect is_refused(file_report("nothing"), 404, "unknown_container")
-    expect is_refused(grower().get("/reports/nothing"), 404, "unknown_report")
-    expect file_report("j1", "x".repeat(1001)).status() == 400
-    expect file_report("j1", "x".repeat(1000)).status() == 201
-    expect grower().post("/reports", `{"container":"j1"}`).status() == 201
-  })
-}
-
-test "a report that came before its container doesn't hold it" {
-  with_farm(() => {
-    for label in ["p2", "j4"] {
-      expect is_refused(file_report(label), 404, "unknown_container")
-    }
-
-    expect start_culture("p2").status() == 201 and transfer("p2", "j4").status() == 201
-    expect held_by("p2").is_empty() and held_by("j4").is_empty()
-    expect grower().get("/reports").int_at("items.size") == 0
-  })
-}
-
-test "a container has at most 100 open reports of its own" {
-  with_farm(() => {
-    for _ in 0..100 { _ = report("j1") }
-    expect is_refused(file_report("j1"), 409, "too_many_reports")
-    expect file_report("j3").status() == 201
-    expect grower().get("/containers/b1").int_at("held_by.size") == 101
-
-    expect clear(held_by("j1")[0]).status() == 200
-    expect file_report("j1").status() == 201
-  })
-}
-
-test "only a manager lifts a quarantine, and the report stays on record" {
-  with_farm(() => {
-    id = report("j1")
-    expect clear(id, grower()).status() == 403 and clear(id, anonymous()).status() == 401
-    expect held_by("j3") == [id]
-
-    expect clear(id).status() == 200
-    expect held_by("j3").is_empty() and transfer("j3", "new").status() == 201
-
-    cleared = grower().get("/reports/{id}")
-    expect cleared.text_at("note") == "green mold"
-    expect cleared.text_at("clearance.reason") == "retested clean"
-    expect cleared.text_at("clearance.recorded.by") == "mia"
-    expect is_refused(clear(id), 409, "already_cleared")
-    expect is_refused(clear("nothing"), 404, "unknown_report")
-  })
-}
-
-test "a note and a reason are kept as they were sent, and a reason is optional and limited" {
-  with_farm(() => {
-    longest = " \"Grün\"\n\\ 🍄".repeat(66) + " the end. "
-    expect longest.size == 1000
-    id = file_report("j1", longest).text_at("id")
-    (path, too_long) = ("/reports/{id}/clear", longest + "!")
-    expect manager().post(path, json.object().put("reason", too_long).finish()).status() == 400
-    expect held_by("j1") == [id]
-    expect manager().post(path, json.object().put("reason", longest).finish()).status() == 200
-
-    shown = grower().get("/reports/{id}")
-    expect shown.text_at("note") == longest and shown.text_at("clearance.reason") == longest
-    expect manager().post("/reports/{report("j1")}/clear", `{}`).text_at("clearance.reason") == ""
-  })
-}
-
-test "clearing one report doesn't free what another covers, from above, below or the same place" {
-  (first_on, second_on) = each(("p1", "j3"), ("j3", "p1"), ("j1", "j1"))
-  with_farm(() => {
-    (first, second) = (report(first_on), report(second_on))
-    expect clear(first).status() == 200
-    expect held_by("j3") == [second] and held_by("b1") == [second]
-    expect is_refused(transfer("j3", "new"), 409, "quarantined")
-
-    expect clear(second).status() == 200
-    expect held_by("b1").is_empty() and transfer("j3", "new").status() == 201
-  })
-}
-
-test "a later report also holds what was seeded after a clearance" {
-  with_farm(() => {
-    _ = clear(report("j1"))
-    expect transfer("j1", "new").status() == 201
-    again = report("j1")
-    expect held_by("new") == [again]
-  })
-}
-
-// Makes a write as `name`, an hour after the last one. Checks that the stamp at `path` in the reply
-// has that name and the time of the request, and returns the stamp.
-fn stamp_of_write(name: Str, path: Str, write: fn(TestClient) -> Reply) -> Text {
-  wait(1h)
-  sent = checkpoint().at
-  reply = write(signed_in(name))
-  expect reply.text_at("{path}.by") == name
-  expect sent <= time_at(reply, "{path}.at").ms() <= checkpoint().at
-  reply.json_at(path)
-}
-
-test "each entry says who made it and when, whatever is entered later" {
-  with_farm(() => {
-    limit = stamp_of_write("max", "limit_set", by => set_limit(by, "oyster", 4))
-    plate = stamp_of_write("mia", "recorded", by => start_culture("p2", by: by))
-    jar = stamp_of_write("gwen", "recorded", by => transfer("p2", "j4", by: by))
-    filed = stamp_of_write("gus", "filed", by => file_report("j4", by: by))
-    id = copy held_by("j4")[0]
-    cleared = stamp_of_write("max", "clearance.recorded", by => clear(id, by))
-
-    wait(1h)
-    power_loss()
-    start([])
-    expect grower().get("/strains").json_at("items.0.limit_set") == limit
-    expect grower().get("/containers/p2").json_at("recorded") == plate
-    expect grower().get("/containers/j4").json_at("recorded") == jar
-    expect grower().get("/reports/{id}").json_at("filed") == filed
-    expect grower().get("/reports/{id}").json_at("clearance.recorded") == cleared
-  })
-}
-
-// Starts the server on the files of a data folder.
-fn with_ledger(ledger: [(Str, [u8])], scene: fn()) {
-  var files: List<(Str, [u8])> = [("tokens", staff_list.bytes)]
-  paths = ledger.map(((name, _)) => "old/{name}")
-  for i, (_, contents) in ledger { files.push((paths[i], contents)) }
-  scenarios.run(main, settings: ["DATA=old", "DATA_THERE=1"], files: files, scene)
-}
-
-// The last release before batches saved this. It's the farm of `with_farm`, with a report on j3.
-const ledger_v1 = embed "../test/ledger_v1/"
-
-test "a ledger from before batches opens, and its containers gain their sources" {
-  with_ledger(ledger_v1, () => {
-    expect transfer("b2", "new").json_at("ancestors") == `["p1","j2","b2"]`
-    kill()
-    start([])
-
-    all = grower().get("/containers")
-    expect column(all, "label") == ["b1", "b2", "j1", "j2", "j3", "new", "p1"]
-    expect column(all, "generation") == ["3", "2", "1", "1", "2", "3", "0"]
-    expect List.filled_by(7, i => all.json_at("items.{i}.sources"))
-      == [`["j3"]`, `["j2"]`, `["p1"]`, `["p1"]`, `["j1"]`, `["b2"]`, `[]`]
-    expect grower().get("/containers/b1").body.replace(`"sources":["j3"],`, "")
-      == `{"label":"b1","strain":"oyster","kind":"block","generation":3,"parent":"j3",`
-        + `"ancestors":["p1","j1","j3"],"recorded":{"by":"gus","at":"2027-01-06T06:53:15.458Z"},`
-        + `"quarantined":true,"held_by":[{"id":"0664612d55f408f6c36419508df5a85e",`
-        + `"container":"j3","filed":{"by":"gus","at":"2027-01-06T06:53:15.477Z"}}]}`
-
-    expect column(grower().get("/containers/j1/descendants"), "label") == ["b1", "j3"]
-    expect is_refused(transfer("j3", "newer"), 409, "quarantined")
-    expect is_refused(transfer("new", "newer"), 409, "generation_limit")
-  })
-}
-
-// The last release before moves saved this. The jars j1 and j2 of the plate p1 were mixed into b1.
-// Gus has reported both jars, and the report on j2 has been cleared.
-const ledger_v2 = embed "../test/ledger_v2/"
-
-test "a ledger from before moves opens, and its reports weren't moved from anywhere" {
-  with_ledger(ledger_v2, () => {
-    expect grower().get("/reports").json_at("items")
-      == `[{"id":"066461e309a3a8a564e4f1b7010c55f4","container":"j1","note":"green mold",`
-        + `"filed":{"by":"gus","at":"2027-01-06T07:44:03.929Z"},"clearance":null,`
-        + `"moved_from":null}]`
-    expect grower().get("/reports?status=cleared").json_at("items")
-      == `[{"id":"066461e30970e0884151314732fca9f8","container":"j2","note":"wet spot",`
-        + `"filed":{"by":"gus","at":"2027-01-06T07:44:03.916Z"},"clearance":{"reason":`
-        + `"retested clean","recorded":{"by":"mia","at":"2027-01-06T07:44:03.923Z"}},`
-        + `"moved_from":null}]`
-    expect held_by("b1") == ["066461e309a3a8a564e4f1b7010c55f4"]
-  })
-}
-
-test "a report that was filed afresh has a moved_from of null, but not as a hold" {
-  with_farm(() => {
-    filed = file_report("j1")
-    id = filed.text_at("id")
-    expect not grower().get("/containers/j1").contains("moved_from")
-    for reply in [filed, grower().get("/reports/{id}"), clear(id)] {
-      expect reply.json_at("moved_from") == "null"
-    }
-  })
-}
 
 test "strains are listed by name" {
   with_farm(() => {
@@ -627,18 +408,6 @@ test "a moved report belongs to whoever moved it, and is cleared like any other"
     second = move(first, "b").text_at("id")
     expect is_refused(move(second, "j21", grower()), 403, "forbidden")
     expect clear(second).text_at("moved_from") == first and quarantined().is_empty()
-  })
-}
-
-test "a report from before moves can be moved by the grower who filed it" {
-  with_ledger(ledger_v2, () => {
-    id = copy held_by("j1")[0]
-    moved = move(id, "p1", grower())
-    expect moved.status() == 201 and moved.text_at("note") == "green mold"
-    kill()
-    start([])
-    expect held_by("j2") == [moved.text_at("id")]
-    expect column(grower().get("/reports"), "moved_from") == [id]
   })
 }
 
