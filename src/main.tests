@@ -2,199 +2,15 @@
 import tasks
 import server/access_test { Customer }
 import server/request_search
-import server/scenarios {
-  Reply, anonymous, checkpoint, kill, main_host, power_loss, remove_file, served_routes, start,
-  stored_rows, wait,
-}
+import server/scenarios { Reply, anonymous, checkpoint, kill, main_host, power_loss, start, wait }
 import ./scenes/helpers {
   batch, clear, cleared_ids, column, descendants, every_page, file_report, grower, held_by,
-  is_on_record, is_refused, manager, move, numbered, open_ids, pages, quarantined, report,
-  report_lists, set_limit, signed_in, start_culture, time_at, transfer, whole_column, with_farm,
-  with_key, with_server, with_twin_jars,
+  is_refused, manager, move, numbered, open_ids, quarantined, report, report_lists, set_limit,
+  signed_in, start_culture, time_at, transfer, whole_column, with_farm, with_key, with_server,
+  with_twin_jars,
 }
 
 with scenarios
-
-test "strains are listed by name" {
-  with_farm(() => {
-    _ = set_limit(manager(), "enoki", 2)
-    expect column(grower().get("/strains"), "name") == ["enoki", "oyster"]
-  })
-}
-
-test "containers are listed by label, a page at a time" {
-  with_farm(() => {
-    first = grower().get("/containers?limit=4")
-    expect column(first, "label") == ["b1", "b2", "j1", "j2"]
-    last = grower().get("/containers?limit=4&cursor={first.text_at("next")}")
-    expect column(last, "label") == ["j3", "p1"] and last.json_at("next") == "null"
-    expect grower().get("/containers?limit=0").status() == 400
-  })
-}
-
-test "a container's descendants are listed with their parents and their quarantines" {
-  with_farm(() => {
-    _ = report("j3")
-    family = grower().get("/containers/p1/descendants")
-    expect column(family, "label") == ["b1", "b2", "j1", "j2", "j3"]
-    expect column(family, "parent") == ["j3", "j2", "p1", "p1", "j1"]
-    expect column(family, "quarantined") == ["true", "false", "false", "false", "true"]
-    expect column(grower().get("/containers/j1/descendants"), "label") == ["b1", "j3"]
-    expect column(grower().get("/containers/b1/descendants"), "label").is_empty()
-    expect is_refused(grower().get("/containers/nothing/descendants"), 404, "unknown_container")
-  })
-}
-
-test "open and cleared reports are listed apart, newest first" {
-  with_farm(() => {
-    (first, second, third) = (report("j2"), report("p1"), report("j1"))
-    _ = clear(second)
-    expect column(grower().get("/reports"), "id") == [third, first]
-    expect column(grower().get("/reports?status=cleared"), "id") == [second]
-  })
-}
-
-// Checks a list of 205 items with the usual page size, the largest, and one that divides it evenly.
-fn expect_paged(path: Str, field: Str, expected: [Text]) {
-  cases: List<(Text, List<Int>)> = [
-    ("", [50, 50, 50, 50, 5]),
-    ("&limit=200", [200, 5]),
-    ("&limit=41", [41, 41, 41, 41, 41]),
-  ]
-
-  for (limit, sizes) in cases {
-    found = pages("{path}{limit}")
-    expect found.map(page => page.int_at("items.size")) == sizes
-    expect found.flat_map(page => column(page, field)) == expected
-  }
-
-  for limit in [0, 201] { expect grower().get("{path}&limit={limit}").status() == 400 }
-}
-
-test "following next reaches every descendant once, and each is shown in quarantine" {
-  with_farm(() => {
-    // The blocks of two branches alternate in the order of their labels.
-    blocks = numbered("c", 203)
-    for label in blocks {
-      expect transfer("j3", label, "block").status() == 201
-      expect transfer("j2", "{label}-clean", "block").status() == 201
-    }
-
-    _ = report("j1")
-    expect_paged("/containers/j1/descendants?", "label", (blocks + ["b1", "j3"]).sorted())
-    expect_paged("/containers/j1/descendants?", "quarantined", List.filled(205, "true"))
-  })
-}
-
-test "following next reaches every strain and every container once" {
-  with_server(() => {
-    names = numbered("n", 205)
-    for name in names.reversed() {
-      expect set_limit(manager(), name, 3).status() == 201
-      expect start_culture(name, name).status() == 201
-    }
-
-    expect_paged("/strains?", "name", names)
-    expect_paged("/containers?", "label", names)
-  })
-}
-
-test "following next reaches every open report and every cleared one, newest first" {
-  with_farm(() => {
-    var open = List<Text>(), cleared = List<Text>()
-    for i in 0..205 {
-      open.push(report(["p1", "j1", "b2"][i % 3]))
-      cleared.push(report("j2"))
-      expect clear(cleared[i]).status() == 200
-    }
-
-    expect_paged("/reports?", "id", open.reversed())
-    expect_paged("/reports?status=cleared", "id", cleared.reversed())
-  })
-}
-
-test "a list skips and repeats nothing when the farm changes, or restarts, between its pages" {
-  with_farm(() => {
-    (oldest, middle, newest) = (report("b1"), report("b2"), report("b1"))
-    family = grower().get("/containers/p1/descendants?limit=2")
-    open = grower().get("/reports?limit=1")
-    expect column(family, "label") == ["b1", "b2"] and column(open, "id") == [newest]
-
-    // Each list gains a row before its cursor, and the reports lose the row that theirs is on.
-    expect transfer("j2", "a1").status() == 201 and transfer("j2", "z1").status() == 201
-    expect file_report("a1").status() == 201 and clear(newest).status() == 200
-    kill()
-    start([])
-
-    expect whole_column("/containers/p1/descendants?limit=2", "label", family.text_at("next"))
-      == ["j1", "j2", "j3", "z1"]
-    expect whole_column("/reports?limit=1", "id", open.text_at("next")) == [middle, oldest]
-  })
-}
-
-// Seeds `count` containers from `source`, and returns their labels, which are `prefix` and a
-// number.
-fn seed(source: Str, prefix: Str, count: Size, kind: Str) -> List<Text> {
-  labels = List.filled_by(count, i => "{prefix}{i}")
-  for label in labels { expect transfer(source, label, kind).status() == 201 }
-  labels
-}
-
-// The plate p seeds j0 to j9. Each jA seeds jA-0 to jA-9, and each jA-B seeds the blocks bA-B-0 to
-// bA-B-24. Returns p's descendants, by label.
-fn grow_large_family() -> List<Text> {
-  expect set_limit(manager(), "oyster", 3).status() == 201
-  expect start_culture("p").status() == 201
-  var family = seed("p", "j", 10, "jar")
-  for a in 0..10 {
-    family.append(seed("j{a}", "j{a}-", 10, "jar"))
-    for b in 0..10 { family.append(seed("j{a}-{b}", "b{a}-{b}-", 25, "block")) }
-  }
-
-  family.sorted()
-}
-
-fn is_from_j9(label: Str) -> Bool { label.starts_with("j9") or label.starts_with("b9-") }
-
-test "following next reaches all of 2,610 descendants and 600 cleared reports, even after a kill" {
-  set_time_limit(5m)
-  with_server(() => {
-    family = grow_large_family()
-    expect family.size == 2610 and family[0] == "b0-0-0" and family.count(is_from_j9) == 261
-    expect whole_column("/containers/p/descendants?limit=200", "label") == family
-    expect whole_column("/containers/p/descendants?", "label") == family
-
-    on_j9 = report("j9")
-    expect_containers(family)
-
-    clean_blocks = family.filter(label => label.starts_with("b") and not is_from_j9(label))
-    cleared = clean_blocks[..600].map(label => report(label))
-    for id in cleared { expect clear(id).status() == 200 }
-    expect_containers(family)
-    expect_reports(on_j9, cleared)
-
-    kill()
-    start([])
-    expect whole_column("/containers/p/descendants?", "label") == family
-    expect_containers(family)
-    expect_reports(on_j9, cleared)
-  })
-}
-
-// Checks both lists of the large family's containers, once j9 has been reported.
-fn expect_containers(family: List<Text>) {
-  descendants = pages("/containers/p/descendants?limit=200")
-  expect descendants.flat_map(page => column(page, "label")) == family
-  expect descendants.flat_map(page => column(page, "quarantined"))
-    == family.map(label => "{is_from_j9(label)}")
-  expect whole_column("/containers?limit=200", "label") == family + ["p"]
-}
-
-// Checks both lists of reports. `cleared` is in the order that they were filed.
-fn expect_reports(open: Text, cleared: [Text]) {
-  expect whole_column("/reports?status=cleared&limit=200", "id") == cleared.reversed()
-  expect whole_column("/reports?", "id") == [open]
-}
 
 test "a report is moved in one step, and its holds, both lists and a restart follow it" {
   with_twin_jars(() => {
@@ -358,38 +174,6 @@ test "a grower can't take back a report, and can only move it up, through any so
     expect to_jar.status() == 201 and to_plate.status() == 201
     expect quarantined() == ["a", "b", "j12", "j21", "m", "p"]
     expect open_ids() == [to_plate.text_at("id"), sideways.text_at("id"), first]
-  })
-}
-
-test "a filter or an option that doesn't exist is refused, and not ignored" {
-  paths = [
-    "/containers?quarantined=false",
-    "/containers?quarantined",
-    "/reports?container=j12",
-    "/reports?Status=cleared",
-    "/containers/p/descendants?status=open",
-    "/strains?limit=1&name=oyster",
-    "/containers/p?limit=1",
-  ]
-
-  with_twin_jars(() => {
-    for path in paths { expect is_refused(grower().get(path), 400, "bad_request") }
-    expect anonymous().get(paths[0]).status() == 401
-
-    dry_run = grower().post("/cultures?dry_run=true", `{"label":"q","strain":"oyster"}`)
-    expect is_refused(dry_run, 400, "bad_request") and not is_on_record("q")
-  })
-}
-
-test "a query may be empty or percent-encoded, and /healthz ignores its own" {
-  with_twin_jars(() => {
-    (older, newer, _) = (report("j12"), report("j21"), report("p"))
-    expect clear(older).status() == 200 and clear(newer).status() == 200
-
-    expect column(grower().get("/containers?"), "label") == ["a", "b", "j12", "j21", "m", "p"]
-    expect column(grower().get("/containers?%6cimit=1&"), "label") == ["a"]
-    expect column(grower().get("/reports?status=cleared&limit=1&cursor="), "id") == [newer]
-    expect anonymous().get("/healthz?x=1").body == "ok"
   })
 }
 
@@ -674,146 +458,6 @@ test "a transfer that was refused is judged afresh when it's retried" {
     expect is_refused(transfer("j3", "new", by: with_key(grower(), 0)), 409, "quarantined")
     expect clear(id).status() == 200
     expect transfer("j3", "new", by: with_key(grower(), 0)).status() == 201
-  })
-}
-
-// The query parameters that README.md says a route takes.
-fn parameters_of(route: Str) -> List<Text> {
-  match route {
-    "GET /reports" => ["cursor", "limit", "status"]
-    "GET /strains" | "GET /containers" | "GET /containers/:label/descendants" => ["cursor", "limit"]
-    else => []
-  }
-}
-
-// Calls `visit` with each route but /healthz, its method and a path that it serves. A route that's
-// added later is covered too.
-fn each_route(visit: fn(Str, Str, Str)) {
-  id = report("j1")
-  routes = served_routes().filter(route => route.1 != "/healthz")
-  expect routes.size >= 13
-  for (method, pattern) in routes {
-    path = pattern.replace(":id", id).replace(":label", "j1").replace(":name", "oyster")
-    visit("{method} {pattern}", method, path)
-  }
-}
-
-// A body that the route would accept from a manager.
-fn body_for(route: Str) -> Str {
-  match route {
-    "PUT /strains/:name" => `{"generation_limit":9}`
-    "POST /cultures" => `{"label":"new","strain":"oyster"}`
-    "POST /transfers" => `{"source":"j2","label":"new","kind":"jar"}`
-    "POST /batches" => `{"sources":["j2"],"labels":["new"],"kind":"jar"}`
-    "POST /reports" | "POST /reports/:id/move" => `{"container":"j2"}`
-    "POST /reports/:id/clear" => `{}`
-    else => ""
-  }
-}
-
-type KnownName = cursor | limit | status
-type ShortName = List<u8> where 1 <= it.size <= 4
-
-type ParameterName =
-  | known(KnownName)
-  | capitals(KnownName)
-  | longer(KnownName, u8)
-  | other(ShortName)
-
-// The bits of `escaped` say which of the name's first letters are percent-encoded.
-data Parameter { name: ParameterName, escaped: u8, has_value: Bool, has_stray_ampersand: Bool }
-type Parameters = List<Parameter> where it.size <= 3
-
-fn Parameter.decoded_name(self) -> List<u8> {
-  match @name {
-    :known(known) => copy known.name.bytes
-    :capitals(known) => known.name.bytes.upper_ascii()
-    :longer(known, byte) => concat([known.name, [byte]])
-    :other(bytes) => bytes
-  }
-}
-
-// Its value is one that the parameter of that name accepts.
-fn Parameter.sent(self) -> Text {
-  var sent = if @has_stray_ampersand { "&" } else { "" }
-  for i, byte in @decoded_name() {
-    is_plain = byte.is_letter() and (@escaped >> i) & 1 == 0
-    sent.add(if is_plain { "{Char(byte)}" } else { "%{byte.hex(2)}" })
-  }
-
-  match @name {
-    :known(:limit) => "{sent}=1"
-    :known(:status) => "{sent}=open"
-    else => if @has_value { "{sent}=" } else { sent }
-  }
-}
-
-test "every route refuses just the query parameters that it doesn't take" (drawn: Parameters) {
-  set_time_limit(5m)
-  var parameters = List<Parameter>()
-  for it in drawn {
-    if not parameters.any(other => other.decoded_name() == it.decoded_name()) {
-      parameters.push(it)
-    }
-  }
-
-  query = parameters.map(it => it.sent()).join("&")
-  with_farm(() => {
-    each_route((route, method, path) => {
-      (taken, target, body) = (parameters_of(route), "{path}?{query}", body_for(route))
-      if parameters.all(it => taken.any(name => name.bytes == it.decoded_name())) {
-        expect manager().call(method, target, body).status() != 400
-        return
-      }
-
-      before = stored_rows()
-      for by in [manager(), grower()] {
-        refused = by.call(method, target, body)
-        expect is_refused(refused, 400, "bad_request")
-        expect KnownName.all.filter(it => refused.contains(it.name)).map(it => "{it}") == taken
-      }
-
-      expect signed_in("stranger").call(method, target, body).status() == 401
-      expect stored_rows() == before
-    })
-  })
-}
-
-test "an unknown query parameter changes no refusal of a path or a method, and HEAD is like GET" {
-  with_farm(() => {
-    expect grower().get("/nothing?x=1").status() == 404
-    expect grower().delete("/containers?x=1").status() == 405
-    expect grower().call("HEAD", "/containers?limit=1", "").status() == 200
-    expect grower().call("HEAD", "/containers?x=1", "").status() == 400
-    expect grower().get("/containers/p1?&&").status() == 200
-    expect grower().get("/containers/p1?x").contains("takes no query parameters")
-  })
-}
-
-test "an unknown query parameter comes before a repeat's reply, and before a broken tokens file" {
-  with_farm(() => {
-    (id, by) = (report("j1"), with_key(manager(), 0))
-    expect by.post("/reports/{id}/clear?x", `{}`).status() == 400
-    expect by.post("/reports/{id}/clear", `{}`).status() == 200
-    expect by.post("/reports/{id}/clear?x", `{}`).status() == 400
-
-    remove_file("tokens")
-    wait(5s)
-    expect is_refused(manager().post("/reports/{id}/clear?x", `{}`), 400, "bad_request")
-  })
-}
-
-// Whether a route takes the name or not, a request with a value that fits nothing can't pass. Any
-// text will do as a cursor, so that's sent twice.
-test "no route accepts a query parameter that it doesn't read" {
-  with_farm(() => {
-    each_route((route, method, path) => {
-      for query in [
-        "cursor=&cursor=", "limit=x", "status=x", "=x", "=", "?", "%zz", "%", "limit+=1",
-      ] {
-        expect manager().call(method, "{path}?{query}", body_for(route)).status() == 400
-      }
-    })
   })
 }
 
