@@ -1,8 +1,8 @@
 // Starting cultures, and transferring from one container to another.
 import server/scenarios { anonymous }
 import ./helpers {
-  grower, is_refused, manager, set_limit, signed_in, start_culture, transfer, with_farm,
-  with_server,
+  grower, is_refused, manager, set_limit, signed_in, start_culture, transfer, with_bare_jars,
+  with_farm, with_server,
 }
 
 with scenarios
@@ -30,6 +30,14 @@ test "a culture needs a known strain, and a label that's well formed and free" {
 
     expect start_culture("p".repeat(64)).status() == 201
     expect is_refused(start_culture("p".repeat(64)), 409, "label_taken")
+  })
+}
+
+test "a request's body takes up to 65,536 bytes" {
+  with_bare_jars(() => {
+    body = `{"label":"r","strain":"oyster"}`
+    expect is_refused(grower().post("/cultures", body.pad_end(65_537)), 413, "too_large")
+    expect grower().post("/cultures", body.pad_end(65_536)).status() == 201
   })
 }
 

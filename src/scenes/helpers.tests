@@ -51,12 +51,19 @@ pub fn with_farm(scene: fn()) {
   })
 }
 
-// p ─┬─ j12 ── a      The block m is mixed from both jars.
-//    └─ j21 ── b
-pub fn with_twin_jars(scene: fn()) {
+// The plate p seeds the jars j12 and j21. The limit is 4.
+pub fn with_bare_jars(scene: fn()) {
   with_server(() => {
     expect set_limit(manager(), "oyster", 4).status() == 201 and start_culture("p").status() == 201
     for jar in ["j12", "j21"] { expect transfer("p", jar).status() == 201 }
+    scene()
+  })
+}
+
+// p ─┬─ j12 ── a      The block m is mixed from both jars.
+//    └─ j21 ── b
+pub fn with_twin_jars(scene: fn()) {
+  with_bare_jars(() => {
     for (jar, block) in [("j12", "a"), ("j21", "b")] {
       expect transfer(jar, block, "block").status() == 201
     }

@@ -2,7 +2,7 @@
 import server/scenarios { kill, start }
 import ./helpers {
   clear, column, file_report, grower, is_refused, manager, numbered, pages, report, set_limit,
-  start_culture, transfer, whole_column, with_farm, with_server,
+  start_culture, transfer, whole_column, with_bare_jars, with_farm, with_server,
 }
 
 with scenarios
@@ -21,6 +21,13 @@ test "containers are listed by label, a page at a time" {
     last = grower().get("/containers?limit=4&cursor={first.text_at("next")}")
     expect column(last, "label") == ["j3", "p1"] and last.json_at("next") == "null"
     expect grower().get("/containers?limit=0").status() == 400
+  })
+}
+
+test "a cursor that the service doesn't recognize gives the first page" {
+  with_bare_jars(() => {
+    page = grower().get("/containers?cursor=zzz&limit=2")
+    expect page.status() == 200 and column(page, "label") == ["j12", "j21"]
   })
 }
 

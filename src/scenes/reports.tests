@@ -2,8 +2,8 @@
 import json
 import server/scenarios { anonymous }
 import ./helpers {
-  clear, file_report, grower, held_by, is_refused, manager, report, start_culture, transfer,
-  with_farm,
+  clear, file_report, grower, held_by, is_refused, manager, open_ids, quarantined, report,
+  start_culture, transfer, with_bare_jars, with_farm,
 }
 
 with scenarios
@@ -139,5 +139,26 @@ test "a report that was filed afresh has a moved_from of null, but not as a hold
     for reply in [filed, grower().get("/reports/{id}"), clear(id)] {
       expect reply.json_at("moved_from") == "null"
     }
+  })
+}
+
+test "a manager may clear their own report, and a reason that reads like a move files nothing" {
+  with_bare_jars(() => {
+    id = file_report("j12", by: manager()).text_at("id")
+    cleared = manager().post("/reports/{id}/clear", `{"reason":"moved to j21"}`)
+    expect cleared.status() == 200 and cleared.text_at("clearance.reason") == "moved to j21"
+    expect cleared.json_at("moved_from") == "null"
+    expect open_ids().is_empty() and quarantined().is_empty()
+  })
+}
+
+test "a report can't be sent with a moved_from" {
+  with_bare_jars(() => {
+    id = report("j12")
+    expect clear(id).status() == 200
+    body = json.object().put("container", "j12").put("moved_from", id).finish()
+    refused = grower().post("/reports", body)
+    expect is_refused(refused, 400, "unknown_name") and refused.text_at("field") == "moved_from"
+    expect open_ids().is_empty()
   })
 }

@@ -1,6 +1,9 @@
 // Setting a strain's generation limit.
 import server/scenarios { anonymous, kill, start }
-import ./helpers { grower, manager, set_limit, signed_in, with_server }
+import ./helpers {
+  batch, grower, held_by, is_batch_refused, manager, quarantined, set_limit, signed_in,
+  start_culture, with_bare_jars, with_server,
+}
 
 with scenarios
 
@@ -35,5 +38,15 @@ test "a manager is told why a strain's name won't do" {
   with_server(() => {
     refused = set_limit(manager(), "Oyster", 3)
     expect refused.status() == 400 and refused.contains("lower-case")
+  })
+}
+
+test "a limit that's lowered to 0 quarantines nothing, and only allows new cultures" {
+  with_bare_jars(() => {
+    expect set_limit(manager(), "oyster", 0).status() == 200
+    expect quarantined().is_empty() and held_by("j12").is_empty()
+    refused = batch(["j21", "p", "j12"], ["m"])
+    expect is_batch_refused(refused, 409, "generation_limit", ["j21", "p", "j12"])
+    expect start_culture("q").status() == 201
   })
 }

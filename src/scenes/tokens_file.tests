@@ -4,9 +4,9 @@ import server/scenarios {
   anonymous, checkpoint, main_host, reload_config, remove_file, wait, write_file,
 }
 import ./helpers {
-  batch, clear, file_report, grower, held_by, is_refused, manager, move, report, report_lists,
-  set_limit, signed_in, staff_list, start_culture, transfer, with_farm, with_key, with_server,
-  with_twin_jars,
+  batch, clear, file_report, grower, held_by, is_refused, manager, move, open_ids, quarantined,
+  report, report_lists, set_limit, signed_in, staff_list, start_culture, transfer, with_bare_jars,
+  with_farm, with_key, with_server, with_twin_jars,
 }
 
 with scenarios
@@ -20,6 +20,47 @@ test "a change to the tokens file takes effect without a restart" {
     wait(5s)
     expect set_limit(signed_in("mia"), "oyster", 3).status() == 401
     expect set_limit(signed_in("gus"), "oyster", 3).status() == 201
+  })
+}
+
+test "a demoted manager is refused at once as they will be later, and can't repeat a move" {
+  with_bare_jars(() => {
+    (id, by) = (report("j12"), signed_in("max"))
+    moved = move(id, "j21", with_key(by, 0))
+    expect moved.status() == 201
+
+    write_file("tokens", staff_list.replace("max 2", "max 0"))
+    at_once = set_limit(by, "oyster", 9)
+    expect is_refused(at_once, 403, "forbidden")
+    wait(5s)
+    later = set_limit(by, "oyster", 9)
+    expect later.status() == 403 and later.body == at_once.body
+
+    expect is_refused(move(id, "j21", with_key(by, 0)), 409, "role_lowered")
+    expect open_ids() == [moved.text_at("id")]
+  })
+}
+
+test "a removed manager is refused at once as they will be later" {
+  with_bare_jars(() => {
+    id = report("j21")
+    write_file("tokens", "max 0 token-of-max-for-tests\ngus 0 token-of-gus-for-tests\n")
+    at_once = clear(id)
+    expect is_refused(at_once, 401, "bad_key")
+    wait(5s)
+    later = clear(id)
+    expect later.status() == 401 and later.body == at_once.body
+    expect quarantined() == ["j21"]
+  })
+}
+
+test "a manager isn't demoted by a grower's second token, or by another manager's role" {
+  contents =
+    each("max 0 token-of-second-for-tests\n" + staff_list, staff_list.replace("max 2", "max 1"))
+
+  with_server(() => {
+    write_file("tokens", contents)
+    expect set_limit(signed_in("max"), "oyster", 3).status() == 201
   })
 }
 
