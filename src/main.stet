@@ -38,7 +38,7 @@ fn main() {
   http_config.validate(host)
   var tokens = config.LiveTokensState.new(config.tokens_from_file(tokens_path))
   with config.LiveTokens = edit tokens,
-      settings.Given = settings.give(tokens_file.Source(tokens_path)),
+      settings.Given = settings.give(tokens_file.TokensFile(tokens_path)),
       saved_state.Store = database.open() {
     cores.each(config.core_count(port), _ => {
       http.serve(

@@ -3,12 +3,11 @@ import json { Json }
 import server/http { Created, Reply, Request, Response }
 import server/store
 import server/verbs { Verbs }
-import ./access { Grower, Manager, manager_role }
+import ./access { Grower, is_manager, Manager }
 import ./paging { Page, Wanted }
 import ./quarantine
 import ./refusal { Refusal }
 import ./state { Clearance, database, Name, Note, Report, stamp, Stamp }
-import ./tokens_file
 
 pub fn add_routes(edit router: http.Router<Text>) {
   router.write("POST /reports", file_report)
@@ -77,7 +76,7 @@ fn show(_: Grower, request: Request, id: Str) -> ReportView {
 data NewClearance is Json { reason: Note = "" }
 
 fn clear_report(manager: Manager, request: Request, id: Str, new: NewClearance) -> Response {
-  tokens_file.confirm_manager(request, manager.id, manager.role)
+  access.check_manager_write(request, manager.id, manager.role)
   database.write(request, manager, (state, tx) => {
     clearance = Clearance { reason: new.reason, recorded: stamp(tx) }
     report = quarantine.clear_report(edit state, id, clearance) catch refusal {
@@ -90,11 +89,14 @@ fn clear_report(manager: Manager, request: Request, id: Str, new: NewClearance) 
 
 data NewPlace is Json { container: Name }
 
-fn move_report(grower: Grower, request: Request, id: Str, new: NewPlace) -> Response {
-  if grower.role >= manager_role { tokens_file.confirm_manager(request, grower.id, grower.role) }
-  database.write(request, grower, (state, tx) => {
+// The caller's role is needed before the write, where there's no `tx` yet, and again inside it.
+// There it has to be `tx.role`, which the store's rules read, since a proof can't tell that they're
+// equal.
+fn move_report(caller: Grower, request: Request, id: Str, new: NewPlace) -> Response {
+  if is_manager(caller.role) { access.check_manager_write(request, caller.id, caller.role) }
+  database.write(request, caller, (state, tx) => {
     new_id = tx.new_id()
-    mover = quarantine.Mover { stamp: stamp(tx), is_manager: tx.role >= manager_role }
+    mover = quarantine.Mover { stamp: stamp(tx), is_manager: is_manager(tx.role) }
     report = quarantine.move_report(edit state, id, new_id, new.container, mover) catch refusal {
       fail refusal.to_error()
     }

@@ -71,7 +71,8 @@ ContainerIndexes is store.Indexes<Text, Container> {
 
 pub type Note = Text where it.size <= 1000
 
-// A manager's decision that a report no longer holds anything.
+// The record that a report no longer holds anything, because a manager cleared it or someone moved
+// it.
 pub data Clearance { reason: Note, recorded: Stamp }
 
 // A report of contamination. A quarantine isn't stored, but is worked out from the open reports

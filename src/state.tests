@@ -1,7 +1,6 @@
 // These tests break each rule in `State.rules` on purpose. The routes never do, so nothing else
 // would notice if a rule were weakened or removed.
-
-const grower_role = 0
+import ./access { grower_role }
 
 // The farm was set up `earlier`. The change that's put to the rules is made as `current` says.
 const earlier = Stamp { by: "max", at: Moment.epoch() }

@@ -7,7 +7,6 @@ import server/verbs { Verbs }
 import ./access { Grower, Manager }
 import ./paging { Page, Wanted }
 import ./state { database, GenerationLimit, Name, stamp, Stamp, Strain }
-import ./tokens_file
 
 pub fn add_routes(edit router: http.Router<Text>) {
   router.read("GET /strains", list)
@@ -41,7 +40,7 @@ fn set_limit(manager: Manager, request: Request, name: Str, new: NewLimit) -> Re
     fail error.bad_request("a strain's name must be 1 to 64 lower-case letters, digits, - or _")
   }
 
-  tokens_file.confirm_manager(request, manager.id, manager.role)
+  access.check_manager_write(request, manager.id, manager.role)
   database.write(request, manager, (state, tx) => {
     status: u16 = if state.strains.has(name) { 200 } else { 201 }
     strain = Strain { generation_limit: new.generation_limit, limit_set: stamp(tx) }
