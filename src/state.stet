@@ -1,5 +1,7 @@
 // The stored data, and the rules that every change to it follows. Rows are kept in memory, and each
 // change is synced to disk before its response is sent.
+part state/family, state/invariants
+
 import server/saved_state { Tx }
 import server/store
 import ./access { manager_role }
@@ -106,209 +108,6 @@ pub type State {
 }
 
 pub State is store.Tables
-
-// The next three are the rules about a container's place in the family. They share no code with
-// lineage.stet, which works that place out.
-
-// Whether it has the strain of each of its sources, and descends from them, from their ancestors
-// and from nothing else.
-fn State.has_descent_of_sources(self, child: Container) -> Bool {
-  claim result == @inherits(child)
-
-  if child.sources is [label] {
-    source = @containers.get(label) else return false
-    return child.strain == source.strain and child.ancestors == source.ancestors + [label]
-  }
-
-  inherits_all = child.sources.all(label => {
-    source = @containers.get(label) else return false
-    source.strain == child.strain
-      and child.ancestors.has(label)
-      and source.ancestors.all(ancestor => child.ancestors.has(ancestor))
-  })
-
-  inherits_all and child.ancestors.all(ancestor => {
-    child.sources.has(ancestor)
-      or child.sources.any(
-        label => @containers.read(label, it => it.ancestors.has(ancestor)) == true
-      )
-  })
-}
-
-// Whether it's one generation past the highest of its sources, or is generation 0 and has none.
-fn State.is_next_generation(self, child: Container) -> Bool {
-  claim result == @follows_highest(child)
-
-  if child.sources.is_empty() { return child.generation == 0 }
-  child.sources.all(label => @generation(label) is some(it) and it < child.generation)
-    and child.sources.any(label => @generation(label) is some(it) and it + 1 == child.generation)
-}
-
-// Whether its sources are by label, and its ancestors by generation and then by label, once each.
-fn State.is_in_order(self, child: Container) -> Bool {
-  claim result == (child.sources.size == 1 or @is_listed_in_order(child))
-
-  // With one source, `has_descent_of_sources` leaves no choice of order.
-  if child.sources.size == 1 { return true }
-
-  is_rising(child.sources, (first, second) => first < second)
-    and is_rising(child.ancestors, (first, second) => {
-      @generation(first) is some(a)
-        and @generation(second) is some(b)
-        and (a < b or (a == b and first < second))
-    })
-}
-
-fn is_rising(labels: [Text], is_before: fn(Text, Text) -> Bool) -> Bool {
-  for i in 1..labels.size {
-    if not is_before(labels[i - 1], labels[i]) { return false }
-  }
-
-  true
-}
-
-fn State.generation(self, label: Str) -> Size? { @containers.read(label, it => it.generation) }
-
-// The same three, as the claims state them.
-
-pub spec fn State.inherits(self, child: Container) -> Bool {
-  (every label in child.sources {
-    @containers.row(label) is some(source)
-      and source.strain == child.strain
-      and if child.sources.size == 1 { child.ancestors == source.ancestors + [label] }
-  })
-    and every label: Text {
-      child.ancestors.has(label) == @leads_to(label, child.sources)
-    }
-}
-
-pub spec fn State.follows_highest(self, child: Container) -> Bool {
-  if child.sources.is_empty() { return child.generation == 0 }
-  (every label in child.sources {
-    @containers.row(label) is some(source) and source.generation < child.generation
-  })
-    and any label in child.sources {
-      @containers.row(label) is some(source) and source.generation + 1 == child.generation
-    }
-}
-
-pub spec fn State.is_listed_in_order(self, child: Container) -> Bool {
-  (every i in 1..child.sources.size { child.sources[i - 1] < child.sources[i] })
-    and every i in 1..child.ancestors.size {
-      @comes_before(child.ancestors[i - 1], child.ancestors[i])
-    }
-}
-
-// Whether `label` is one of `sources`, or an ancestor of one.
-pub spec fn State.leads_to(self, label: Text, sources: [Text]) -> Bool {
-  any source in sources {
-    source == label or (@containers.row(source) is some(row) and row.ancestors.has(label))
-  }
-}
-
-// Whether both are on record, and `first` comes earlier, by generation and then by label.
-pub spec fn State.comes_before(self, first: Text, second: Text) -> Bool {
-  @containers.row(first) is some(a)
-    and @containers.row(second) is some(b)
-    and (a.generation < b.generation or (a.generation == b.generation and first < second))
-}
-
-// Whether each container's ancestors are what following its sources would give, and are all of
-// earlier generations.
-pub spec fn State.is_family(self) -> Bool {
-  every label: Text, other: Text {
-    if @containers.row(label) is some(child) {
-      child.ancestors.has(other) == @leads_to(other, child.sources)
-        and if child.ancestors.has(other) {
-          @containers.row(other) is some(ancestor) and ancestor.generation < child.generation
-        }
-    }
-  }
-}
-
-// Whether every container's lists are in order, including those that were seeded from one source.
-pub spec fn State.is_ordered(self) -> Bool {
-  every label: Text {
-    if @containers.row(label) is some(child) { @is_listed_in_order(child) }
-  }
-}
-
-// Whether every report is about a container that's on record.
-pub spec fn State.has_no_stray_report(self) -> Bool {
-  every id: Text {
-    if @reports.row(id) is some(report) { @containers.row(report.container) is not none }
-  }
-}
-
-// All three are true of a new ledger, and `rules` proves that every change keeps them true.
-pub proof fn starts_well_formed() {
-  claim State {}.is_family() and State {}.is_ordered() and State {}.has_no_stray_report()
-}
-
-// Whether the old containers are as they were, and each new one has its place in the family.
-spec fn State.has_grown_from(self, before: State) -> Bool {
-  every label: Text {
-    if before.containers.row(label) is some(was) {
-      @containers.row(label) == some(was)
-    } else if @containers.row(label) is some(child) {
-      before.inherits(child)
-        and before.follows_highest(child)
-        and (child.sources.size == 1 or before.is_listed_in_order(child))
-    }
-  }
-}
-
-proof fn growth_keeps_family(before: State, after: State) {
-  claim if after.has_grown_from(before) and before.is_family() { after.is_family() }
-  claim if after.has_grown_from(before) and before.is_family() and before.is_ordered() {
-    after.is_ordered()
-  }
-}
-
-// A container descends from all that its ancestors do.
-proof fn ancestors_are_inherited(state: State) {
-  claim if state.is_family() {
-    every label: Text, middle: Text, top: Text {
-      if state.has_ancestor(label, middle) and state.has_ancestor(middle, top) {
-        state.has_ancestor(label, top)
-      }
-    }
-  }
-
-  if not state.is_family() { return }
-  prove every label: Text, middle: Text, top: Text {
-    if state.has_ancestor(label, middle) and state.has_ancestor(middle, top) {
-      state.has_ancestor(label, top)
-    }
-  } by {
-    ancestor_is_inherited(state, label, middle, top)
-  }
-}
-
-proof fn ancestor_is_inherited(state: State, label: Text, middle: Text, top: Text) {
-  require state.is_family(), state.has_ancestor(label, middle), state.has_ancestor(middle, top)
-  claim state.has_ancestor(label, top)
-  decreases state.containers.row(label)?.generation else 0
-
-  container = state.containers.row(label) else return
-  prove every source in container.sources {
-    if state.has_ancestor(source, middle) { state.has_ancestor(source, top) }
-  } by {
-    ancestor_is_inherited(state, source, middle, top)
-  }
-}
-
-spec fn State.has_ancestor(self, label: Text, ancestor: Text) -> Bool {
-  @containers.row(label) is some(container) and container.ancestors.has(ancestor)
-}
-
-// The index that lists a container's descendants has all of them, and nothing else.
-pub proof fn descendants_are_indexed(state: State, ancestor: Text, label: Text) {
-  claim if state.containers.all_with_key(it => it.ancestor, ancestor).keys() returns found {
-    found.has(label)
-      == (state.containers.row(label) is some(container) and container.ancestors.has(ancestor))
-  }
-}
 
 // The next two are for the rules about moves. They share no code with quarantine.stet.
 
