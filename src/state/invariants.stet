@@ -93,3 +93,21 @@ pub proof fn descendants_are_indexed(state: State, ancestor: Text, label: Text) 
       == (state.containers.row(label) is some(container) and container.ancestors.has(ancestor))
   }
 }
+
+// Whether the report `id` holds the container, or a report that was moved from it does.
+spec fn State.still_holds(self, id: Text, label: Text) -> Bool {
+  is_holding(self, id, label) or any next: Text {
+    @reports.row(next) is some(report)
+      and report.moved_from == some(id)
+      and is_holding(self, next, label)
+  }
+}
+
+// Whether there's an open report on the container or on one of its ancestors.
+spec fn State.has_open_report_over(self, label: Text) -> Bool {
+  @containers.row(label) is some(container) and any id: Text {
+    @reports.row(id) is some(report)
+      and report.clearance is none
+      and (report.container == label or container.ancestors.has(report.container))
+  }
+}
