@@ -187,8 +187,8 @@ fn list(_: Grower, request: Request, wanted: Wanted) -> Page<ContainerView> {
   database.read(request, state => container_page(state, wanted))
 }
 
-// A proof doesn't know which rows are on which page. `descendants_are_indexed` in state.stet says
-// that the walk has them all, and the tests follow it to its end.
+// A proof doesn't know which rows are on which page. `descendants_are_indexed` in
+// state/invariants.stet says that the walk has them all, and the tests follow it to its end.
 fn descendant_page(state: State, label: Str, wanted: Wanted) -> Page<ContainerView> {
   claim succeeds == state.containers.has(label)
   claim if succeeds and every found: Text {

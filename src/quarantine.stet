@@ -1,6 +1,6 @@
 // Which reports hold which containers. Nothing here knows about HTTP.
 import ./refusal { Refusal }
-import ./state { Clearance, Name, Note, Report, Stamp, State }
+import ./state { ancestors_are_inherited, Clearance, Name, Note, Report, Stamp, State }
 
 // The most open reports on one container. It keeps the list of a container's holds small enough to
 // send whole.
@@ -122,8 +122,7 @@ pub fn move_report(edit state: State, id: Str, new_id: Str, to: Name, mover: Mov
       and old state.containers.has(to)
       and report.container != to
       and (old state).reports.rows_with(it => it.open_on, to).size() < 100
-      and (mover.is_manager
-        or (old state.containers.row(report.container) is some(from) and from.ancestors.has(to))))
+      and (mover.is_manager or (old state).has_ancestor(report.container, to)))
 
   // It does both halves or neither, and changes no other report.
   claim if fails { identical(state, old state) }
@@ -184,20 +183,9 @@ pub proof fn holds_are_inherited(state: State, id: Text, label: Text) {
 // No amount of mixing sheds a hold. Whatever holds a container holds all that's made from it.
 pub proof fn holds_are_never_shed(state: State, id: Text, ancestor: Text, label: Text) {
   require state.is_family(), is_holding(state, id, ancestor)
-  claim if state.containers.row(label) is some(container) and container.ancestors.has(ancestor) {
-    is_holding(state, id, label)
-  }
+  claim if state.has_ancestor(label, ancestor) { is_holding(state, id, label) }
 
-  decreases generation_of(state, label)
-
-  container = state.containers.row(label) else return
-  prove every source in container.sources {
-    if state.containers.row(source) is some(row) and row.ancestors.has(ancestor) {
-      is_holding(state, id, source)
-    }
-  } by {
-    holds_are_never_shed(state, id, ancestor, source)
-  }
+  ancestors_are_inherited(state)
 }
 
 // Apart from its own container, a report only holds later generations, so never one of its sources

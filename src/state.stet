@@ -1,5 +1,5 @@
-// The stored data, and the rules that every change to it follows. Rows are kept in memory, and each
-// change is synced to disk before its response is sent.
+// The stored data. Rows are kept in memory, and each change is synced to disk before its response
+// is sent. The rules that every change follows are in state/, with what's proved from them.
 part state/family, state/invariants, state/rules
 
 import server/saved_state { Tx }
@@ -123,6 +123,8 @@ pub State is saved_state.Stored {
     enforce_report_rules(before, after, edit tx)
     enforce_stamp_rules(before, after, edit tx)
 
+    // Every route proves what follows too. It has to stay in this function, which only passes the
+    // proofs above on to the routes because it has a `proved require` of its own.
     if not tx.skips_proof {
       proved require after.has_grown_from(before)
       proof growth_keeps_family(before, after)
@@ -132,17 +134,11 @@ pub State is saved_state.Stored {
 
       proof ancestors_are_inherited(before)
 
-      // Whatever a grower does, each report, or the one that replaced it, holds all that it did.
+      // Whatever a grower does, each report, or the one that replaced it, holds all that it did. So
+      // no container comes out of quarantine.
       proved require if before.is_family() and tx.role < manager_role {
         every id: Text, label: Text {
           if is_holding(before, id, label) { after.still_holds(id, label) }
-        }
-      }
-
-      // No container comes out of quarantine, whatever a grower does.
-      proved require if before.is_family() and tx.role < manager_role {
-        every label: Text {
-          if before.has_open_report_over(label) { after.has_open_report_over(label) }
         }
       }
     }

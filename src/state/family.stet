@@ -91,15 +91,13 @@ pub spec fn State.is_listed_in_order(self, child: Container) -> Bool {
     }
 }
 
-spec fn State.has_ancestor(self, label: Text, ancestor: Text) -> Bool {
+pub spec fn State.has_ancestor(self, label: Text, ancestor: Text) -> Bool {
   @containers.row(label) is some(container) and container.ancestors.has(ancestor)
 }
 
 // Whether `label` is one of `sources`, or an ancestor of one.
 pub spec fn State.leads_to(self, label: Text, sources: [Text]) -> Bool {
-  any source in sources {
-    source == label or (@containers.row(source) is some(row) and row.ancestors.has(label))
-  }
+  any source in sources { source == label or @has_ancestor(source, label) }
 }
 
 // Whether both are on record, and `first` comes earlier, by generation and then by label.

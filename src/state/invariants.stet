@@ -28,9 +28,18 @@ pub spec fn State.has_no_stray_report(self) -> Bool {
   }
 }
 
-// All three are true of a new ledger, and `rules` proves that every change keeps them true.
+// All three are true of a new ledger, and `State.rules` proves that every change keeps them true.
 pub proof fn starts_well_formed() {
   claim State {}.is_family() and State {}.is_ordered() and State {}.has_no_stray_report()
+}
+
+// Whether the report `id` holds the container, or a report that was moved from it does.
+spec fn State.still_holds(self, id: Text, label: Text) -> Bool {
+  is_holding(self, id, label) or any next: Text {
+    @reports.row(next) is some(report)
+      and report.moved_from == some(id)
+      and is_holding(self, next, label)
+  }
 }
 
 // Whether the old containers are as they were, and each new one has its place in the family.
@@ -54,18 +63,9 @@ proof fn growth_keeps_family(before: State, after: State) {
 }
 
 // A container descends from all that its ancestors do.
-proof fn ancestors_are_inherited(state: State) {
-  claim if state.is_family() {
-    every label: Text, middle: Text, top: Text {
-      if state.has_ancestor(label, middle) and state.has_ancestor(middle, top) {
-        state.has_ancestor(label, top)
-      }
-    }
-  }
-
-  if not state.is_family() { return }
-  prove every label: Text, middle: Text, top: Text {
-    if state.has_ancestor(label, middle) and state.has_ancestor(middle, top) {
+pub proof fn ancestors_are_inherited(state: State) {
+  claim every label: Text, middle: Text, top: Text {
+    if state.is_family() and state.has_ancestor(label, middle) and state.has_ancestor(middle, top) {
       state.has_ancestor(label, top)
     }
   } by {
@@ -73,6 +73,7 @@ proof fn ancestors_are_inherited(state: State) {
   }
 }
 
+// The same for one container, by induction on its generation.
 proof fn ancestor_is_inherited(state: State, label: Text, middle: Text, top: Text) {
   require state.is_family(), state.has_ancestor(label, middle), state.has_ancestor(middle, top)
   claim state.has_ancestor(label, top)
@@ -89,25 +90,6 @@ proof fn ancestor_is_inherited(state: State, label: Text, middle: Text, top: Tex
 // The index that lists a container's descendants has all of them, and nothing else.
 pub proof fn descendants_are_indexed(state: State, ancestor: Text, label: Text) {
   claim if state.containers.all_with_key(it => it.ancestor, ancestor).keys() returns found {
-    found.has(label)
-      == (state.containers.row(label) is some(container) and container.ancestors.has(ancestor))
-  }
-}
-
-// Whether the report `id` holds the container, or a report that was moved from it does.
-spec fn State.still_holds(self, id: Text, label: Text) -> Bool {
-  is_holding(self, id, label) or any next: Text {
-    @reports.row(next) is some(report)
-      and report.moved_from == some(id)
-      and is_holding(self, next, label)
-  }
-}
-
-// Whether there's an open report on the container or on one of its ancestors.
-spec fn State.has_open_report_over(self, label: Text) -> Bool {
-  @containers.row(label) is some(container) and any id: Text {
-    @reports.row(id) is some(report)
-      and report.clearance is none
-      and (report.container == label or container.ancestors.has(report.container))
+    found.has(label) == state.has_ancestor(label, ancestor)
   }
 }
