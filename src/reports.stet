@@ -89,9 +89,8 @@ fn clear_report(manager: Manager, request: Request, id: Str, new: NewClearance) 
 
 data NewPlace is Json { container: Name }
 
-// The caller's role is needed before the write, where there's no `tx` yet, and again inside it.
-// There it has to be `tx.role`, which the store's rules read, since a proof can't tell that they're
-// equal.
+// The role is tested twice, since the tokens file has to be checked before the write begins. Inside
+// the write, the store's rules read `tx.role`, and a proof can't tell that it's the caller's role.
 fn move_report(caller: Grower, request: Request, id: Str, new: NewPlace) -> Response {
   if is_manager(caller.role) { access.check_manager_write(request, caller.id, caller.role) }
   database.write(request, caller, (state, tx) => {
