@@ -7,7 +7,7 @@ import server/verbs { Verbs }
 import ./access { Grower }
 import ./lineage
 import ./paging { Page, Wanted }
-import ./quarantine { is_holding }
+import ./quarantine { is_held, is_holding }
 import ./refusal { Refusal }
 import ./state { Container, database, Kind, Name, stamp, Stamp, State }
 
@@ -47,7 +47,7 @@ spec fn is_true_view(state: State, shown: ContainerView) -> Bool {
     and fields.sources == container.sources
     and fields.ancestors == container.ancestors
     and fields.recorded == container.recorded
-    and fields.quarantined == any id: Text { is_holding(state, id, shown.label) }
+    and fields.quarantined == is_held(state, shown.label)
 }
 
 fn view(state: State, label: Str, container: Container) -> ContainerView {

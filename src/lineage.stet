@@ -1,9 +1,10 @@
 // How the family tree grows. Nothing here knows about HTTP.
-import ./quarantine { is_holding }
+import ./quarantine { is_held }
 import ./refusal { BatchRefusal, Refusal }
 import ./state { Container, Kind, Stamp, State }
 
-// With the limit on a container's open reports, this lets its page show every hold.
+// With the limit on a container's open reports, this lets its page show every hold. The claims and
+// the store's rule write out 100 on purpose, so that a slip here can't change them too.
 const max_ancestors = 100
 
 // Records a plate that descends from nothing on the farm, and so is generation 0.
@@ -18,9 +19,7 @@ pub fn start_culture(edit state: State, label: Str, strain: Str, recorded: Stamp
   }
 
   // No report that was filed earlier holds a new culture.
-  claim if succeeds and (old state).has_no_stray_report() {
-    not any id: Text { is_holding(state, id, label) }
-  }
+  claim if succeeds and (old state).has_no_stray_report() { not is_held(state, label) }
 
   if not state.strains.has(strain) { fail Refusal.unknown_strain }
   if state.containers.has(label) { fail Refusal.label_taken }
@@ -53,9 +52,7 @@ pub fn transfer(
   }
 
   // Nothing starts out in quarantine, whether by its source or by its label.
-  claim if succeeds and (old state).has_no_stray_report() {
-    not any id: Text { is_holding(state, id, label) }
-  }
+  claim if succeeds and (old state).has_no_stray_report() { not is_held(state, label) }
 
   record_batch(edit state, [source], [label], kind, recorded) catch refusal { fail refusal.reason }
 }
@@ -85,16 +82,11 @@ pub fn record_batch(
     }
   }
 
-  claim if succeeds {
-    result.kind == kind and is_permutation(result.sources, sources)
-  }
+  claim if succeeds { is_as_asked(result, sources, kind, recorded) }
 
-  claim if succeeds { (old state).inherits(result) }
-  claim if succeeds { (old state).follows_highest(result) }
-  claim if succeeds and sources.size > 1 { (old state).is_listed_in_order(result) }
-  claim if succeeds {
-    every label in result.ancestors { (old state).reports.count_by(it => it.open_on, label) == 0 }
-  }
+  // The store's rules ask these of every new container.
+  claim if succeeds { (old state).has_place_for(result) }
+  claim if succeeds { have_no_open_reports(old state, result.ancestors) }
 
   // Mixing never makes material younger, or takes it past its own strain's limit.
   claim if succeeds {
@@ -107,49 +99,66 @@ pub fn record_batch(
 
   // Nothing starts out in quarantine, whether by a source or by its label.
   claim if succeeds and (old state).has_no_stray_report() {
-    every label in labels {
-      not any id: Text { is_holding(state, id, label) }
-    }
+    every label in labels { not is_held(state, label) }
   }
 
-  refuse_any(:unknown_container, sources.filter(it => not state.containers.has(it)))
-  refuse_any(:label_taken, labels.filter(it => state.containers.has(it)))
+  check_names(state, sources, labels)
+  strain = common_strain(state, sources)
+  check_usable(state, sources, strain)
+  child = child_of(state, sources, strain, kind, recorded)
+  if child.ancestors.size > max_ancestors { refuse_any(:too_many_ancestors, sources) }
 
-  strain = stored(state, sources[0]).strain
-  refuse_any(:mixed_strains, sources.filter(it => stored(state, it).strain != strain))
-  refuse_any(:quarantined, sources.filter(it => quarantine.is_quarantined(state, it)))
-
-  limit = (state.strains.get(strain) else panic("a strain is never removed")).generation_limit
-  refuse_any(:generation_limit, sources.filter(it => generation(state, it) >= limit))
-
-  ancestors = ancestors_through(state, sources)
-  if ancestors.size > max_ancestors { refuse_any(:too_many_ancestors, sources) }
-
-  child = Container {
-    strain,
-    kind,
-    sources: by_label(sources),
-    generation: highest_generation(state, sources) + 1,
-    ancestors,
-    recorded,
-  }
-
-  prove every source in sources {
-    not any id: Text { is_holding(state, id, source) }
-  }
-
-  proof clean_sources_have_no_reports(state, sources)
-  prove if sources.size == 1 { child.sources[0] == sources[0] }
-  prove state.inherits(child)
-  prove state.follows_highest(child)
-  prove if sources.size > 1 { state.is_listed_in_order(child) }
+  // `check_usable` only asked about the sources, and the claims are about every ancestor.
+  proof clean_sources_have_no_reports(state, child)
 
   for label in labels { state.containers.insert(label, child) }
   child
 }
 
+fn check_names(state: State, sources: [Text], labels: [Text]) {
+  refuse_any(:unknown_container, sources.filter(it => not state.containers.has(it)))
+  refuse_any(:label_taken, labels.filter(it => state.containers.has(it)))
+}
+
+// Fails unless all of the sources have the first one's strain.
+fn common_strain(state: State, sources: [Text]) -> Text {
+  strain = stored(state, sources[0]).strain
+  refuse_any(:mixed_strains, sources.filter(it => stored(state, it).strain != strain))
+  strain
+}
+
+fn check_usable(state: State, sources: [Text], strain: Str) {
+  refuse_any(:quarantined, sources.filter(it => quarantine.is_quarantined(state, it)))
+
+  limit = (state.strains.get(strain) else panic("a strain is never removed")).generation_limit
+  refuse_any(:generation_limit, sources.filter(it => generation(state, it) >= limit))
+}
+
 fn refuse_any(reason: Refusal, at_fault: [Text]) {
   if not at_fault.is_empty() { fail BatchRefusal { reason, at_fault } }
+}
+
+// Returns the row of a container that's seeded from all of `sources`.
+fn child_of(
+  state: State,
+  sources: [Text],
+  take strain: Text,
+  kind: Kind,
+  recorded: Stamp,
+) -> Container {
+  proved require not sources.is_empty(), sources.all_distinct(it => it)
+  proved require every source in sources { state.containers.row(source)?.strain == strain }
+  claim is_as_asked(result, sources, kind, recorded)
+  claim state.has_place_for(result)
+
+  Container {
+    strain,
+    kind,
+    sources: by_label(sources),
+    generation: highest_generation(state, sources) + 1,
+    ancestors: ancestors_through(state, sources),
+    recorded,
+  }
 }
 
 fn by_label(labels: [Text]) -> List<Text> {
@@ -220,7 +229,7 @@ spec fn can_seed(state: State, label: Str) -> Bool {
   state.containers.row(label) is some(container)
     and state.strains.row(container.strain) is some(strain)
     and container.generation + 1 <= strain.generation_limit
-    and not any id: Text { is_holding(state, id, label) }
+    and not is_held(state, label)
 }
 
 spec fn have_one_strain(state: State, labels: [Text]) -> Bool {
@@ -231,10 +240,23 @@ spec fn have_one_strain(state: State, labels: [Text]) -> Bool {
   }
 }
 
-// A source that nothing holds has no open report on it or on an ancestor.
-proof fn clean_sources_have_no_reports(state: State, sources: [Text]) {
-  require every source in sources { can_seed(state, source) }
-  claim every label: Text {
-    if state.leads_to(label, sources) { state.reports.count_by(it => it.open_on, label) == 0 }
+spec fn is_as_asked(child: Container, sources: [Text], kind: Kind, recorded: Stamp) -> Bool {
+  is_permutation(child.sources, sources) and child.kind == kind and child.recorded == recorded
+}
+
+spec fn have_no_open_reports(state: State, labels: [Text]) -> Bool {
+  every label in labels { state.reports.count_by(it => it.open_on, label) == 0 }
+}
+
+// If nothing holds any of a container's sources, there's no open report on any of its ancestors.
+proof fn clean_sources_have_no_reports(state: State, child: Container) {
+  require state.inherits(child), every source in child.sources { not is_held(state, source) }
+  claim every id: Text {
+    if state.reports.row(id) is some(report) and report.clearance is none {
+      not child.ancestors.has(report.container)
+    }
   }
+
+  // The same, by the index that the store's rule reads.
+  claim have_no_open_reports(state, child.ancestors)
 }

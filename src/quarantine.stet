@@ -3,7 +3,7 @@ import ./refusal { Refusal }
 import ./state { ancestors_are_inherited, Clearance, Name, Note, Report, Stamp, State }
 
 // The most open reports on one container. It keeps the list of a container's holds small enough to
-// send whole.
+// send whole. The claims write out 100 on purpose, so that a slip here can't change them too.
 const max_open_reports = 100
 
 // Whether the report `id` keeps the container `label` in quarantine. The claims use this.
@@ -12,6 +12,11 @@ pub spec fn is_holding(state: State, id: Text, label: Text) -> Bool {
     and report.clearance is none
     and state.containers.row(label) is some(container)
     and (report.container == label or container.ancestors.has(report.container))
+}
+
+// Whether any report does.
+pub spec fn is_held(state: State, label: Text) -> Bool {
+  any id: Text { is_holding(state, id, label) }
 }
 
 // Returns the ids of the reports that hold a container, in the order of its ancestors, and then
@@ -47,7 +52,7 @@ fn open_reports(state: State, label: Str) -> List<Text> {
 
 // Unlike `holds`, this takes the same time however many reports there are.
 pub fn is_quarantined(state: State, label: Str) -> Bool {
-  claim result == any id: Text { is_holding(state, id, label) }
+  claim result == is_held(state, label)
 
   container = state.containers.get(label) else return false
   open_count(state, label) > 0

@@ -91,6 +91,14 @@ pub spec fn State.is_listed_in_order(self, child: Container) -> Bool {
     }
 }
 
+// All three together. A child of one source copies that source's ancestors, so they're only in
+// order if the source's were. `growth_keeps_family` covers that case, as part of `is_ordered`.
+pub spec fn State.has_place_for(self, child: Container) -> Bool {
+  @inherits(child)
+    and @follows_highest(child)
+    and (child.sources.size == 1 or @is_listed_in_order(child))
+}
+
 pub spec fn State.has_ancestor(self, label: Text, ancestor: Text) -> Bool {
   @containers.row(label) is some(container) and container.ancestors.has(ancestor)
 }

@@ -48,9 +48,7 @@ spec fn State.has_grown_from(self, before: State) -> Bool {
     if before.containers.row(label) is some(was) {
       @containers.row(label) == some(was)
     } else if @containers.row(label) is some(child) {
-      before.inherits(child)
-        and before.follows_highest(child)
-        and (child.sources.size == 1 or before.is_listed_in_order(child))
+      before.has_place_for(child)
     }
   }
 }
