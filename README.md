@@ -1,62 +1,50 @@
 # Spawn Lineage Ledger
 
-An HTTP service that tracks mushroom cultures from plate to fruiting block. It limits how many
-generations each strain runs, and quarantines a contaminated container along with all of its
-descendants. SPEC.md is the brief, and NOTES.md has the rules.
+This is an HTTP service that keeps the family tree of a mushroom farm's cultures. A culture starts
+on a lab plate, and is transferred to jars of grain and then to the blocks that grow the crop. The
+service calls each plate, jar or block a container.
 
-## Running it
-Each line of the tokens file has a name, a role and a token. Role 0 is a grower, and role 1 is a lab
-manager, who can also do all that a grower can. Changes to the file take effect within seconds, so
-replace it by renaming a new one over it.
+Growers record each transfer and report contamination. A report quarantines its container and
+everything descended from it. The service refuses a transfer that draws from quarantined material,
+or that takes a strain past its limit on generations. Only lab managers can set those limits or lift
+a quarantine. SPEC.md is the brief, and NOTES.md has the rules.
 
-**Never give a name to someone else,** even after its owner has left. Two lines with one name are
-one person, who can move the same reports and has the same idempotency keys.
-
-**After you remove someone, check that their token gets 401.** The file is broken while it's missing
-or unreadable, has a bad line or lists nobody. The service then logs `reload: failed`, and:
-- Any manager's well-formed request to set a limit, or to clear or move a report, gets 503
-  `bad_tokens_file` and changes nothing. That comes before any 404 or 409.
-- Everything else works from the last good list, and `/healthz` still says `ok`. **So until the file
-  is mended, someone who was removed can still do a grower's work.**
-
-Within five seconds of being mended, the file is in use and managers can work again, with no
-restart. To remove everyone, leave just a blank line in the file, and send the service SIGHUP.
+## A first run
+Run these commands in bash, from this folder. They build the service, give tokens to a manager
+called mia and a grower called gus, start the service and wait until it says `ok`.
 
     stet build
     MANAGER=$(openssl rand -hex 16) GROWER=$(openssl rand -hex 16)
     (umask 077; printf 'mia 1 %s\ngus 0 %s\n' "$MANAGER" "$GROWER" > tokens)
-    tmp/main &
+    tmp/main > server.log 2>&1 &
+    curl -s -w '\n' --retry 5 --retry-connrefused 127.0.0.1:8080/healthz
 
-| Setting | Default | |
-|-|-|-|
-| `HOST`, `PORT` | 127.0.0.1, 8080 | Where it listens |
-| `HOSTS` | | The host names that it answers to, once it's deployed |
-| `TOKENS_FILE` | tokens | Who may sign in |
-| `DATA` | data | The folder that it saves in |
-| `DATA_THERE` | | Set it to 1 after the first run, and the service won't start if its data is missing |
-| `STET_MEMORY` | the machine's | The most memory that it uses, such as `2G`. The whole ledger is kept there |
-
-When the disk is full, or about three quarters of that memory, a grower's cultures, transfers,
-batches and moves get 507. Just before memory is that full, a very large batch may get 503, and
-isn't saved either. Reports and managers' small writes go on until a small reserve is used up too. A
-report that has an `Idempotency-Key` may be refused sooner, so after a 507, send it again without
-the key.
-
-A ledger from an earlier release opens as it is. **Copy its folder first if you may go back.** The
-program from before moves refuses a ledger in which a report has been moved, and the one from before
-batches refuses any that this one has written to.
-
-This sets a limit, grows a plate into a block, and reports the jar in between. The block's page then
-shows that report under `held_by`, until the manager clears it.
+The manager sets a limit for the strain `oyster`, and the grower grows a plate into a jar and then a
+block.
 
     as() { curl -s -w '\n' -H "Authorization: Bearer $1" "127.0.0.1:8080$2" "${@:3}"; }
     as $MANAGER /strains/oyster -X PUT --json '{"generation_limit": 3}'
     as $GROWER /cultures --json '{"label": "p1", "strain": "oyster"}'
     as $GROWER /transfers --json '{"source": "p1", "label": "j1", "kind": "jar"}'
     as $GROWER /transfers --json '{"source": "j1", "label": "b1", "kind": "block"}'
+
+The grower then finds mold in the jar, and reports it. The block is now in quarantine too, and its
+page shows the report under `held_by`.
+
     ID=$(as $GROWER /reports --json '{"container": "j1", "note": "green mold"}' | cut -d '"' -f 4)
     as $GROWER /containers/b1
+
+    {"label":"b1","strain":"oyster","kind":"block","generation":2,"parent":"j1","sources":["j1"],
+     "ancestors":["p1","j1"],"recorded":{…},"quarantined":true,
+     "held_by":[{"id":"…","container":"j1","filed":{"by":"gus","at":"…"}}]}
+
+Nothing can be drawn from the jar or the block until the manager clears that report.
+
     as $MANAGER /reports/$ID/clear --json '{"reason": "retested clean"}'
+
+The next two sections go on from here. When you're done, `kill %%` stops the service, and its ledger
+stays in the folder `data`. Before you run it for a farm, read
+[Operating the service](#operating-the-service).
 
 ## Batches
 A batch records several sources that were mixed, and all the containers that were filled from the
@@ -150,7 +138,7 @@ A move gets the first of these refusals that applies.
 - `held_by` is in the order of `ancestors` and then the container's own, oldest first on each.
 - A list is `{"items": […], "next": …}`. Pass `next` as `?cursor=` for the following page. A page
   has 50 items, or up to 200 with `?limit=`. One with very large items may end early, so a list is
-  only over when `next` is null.
+  only over when `next` is null. A cursor that the service doesn't recognize gives the first page.
 - The four lists take the query parameters `cursor` and `limit`, and `GET /reports` also takes
   `status`. No other route takes any. A request with one that its route doesn't take gets 400
   `bad_request`, and changes nothing. Names are compared after percent-decoding, and capitals
@@ -164,13 +152,75 @@ A move gets the first of these refusals that applies.
   without a key.
 - Only a `GET` shows a quarantine as it is now. A repeated write gets its first reply as it was, so
   it can say `"quarantined": false` of a container that's now held.
-- A refusal is `{"error": CODE, "message": …}`. A 404 has `unknown_strain`, `unknown_container` or
-  `unknown_report`. A 409 has `label_taken`, `mixed_strains`, `quarantined`, `generation_limit`,
-  `too_many_ancestors`, `too_many_reports`, `already_cleared` or `same_container`. Bad input gets
-  400, a bad token 401, and a grower who asks for what only a manager may do 403. A manager gets 503
-  `bad_tokens_file` for that while the tokens file is broken.
+
+### Refusals
+A refusal's body is `{"error": CODE, "message": …}`. These are the usual ones.
+
+| Status | Code | Why |
+|-|-|-|
+| 400 | `unknown_name` | The body has a field that the route doesn't take, which `field` names |
+| 400 | `bad_request` and others | Some other input is bad |
+| 401 | `bad_key` | The token isn't in the tokens file |
+| 403 | `forbidden`, `lifts_quarantine` | A grower asked for what only a manager may do |
+| 404 | `unknown_strain`, `unknown_container`, `unknown_report` | It isn't on record |
+| 409 | `label_taken`, `mixed_strains`, `quarantined`, `generation_limit`, `too_many_ancestors` | The container can't be recorded (see [Batches](#batches)) |
+| 409 | `too_many_reports`, `already_cleared`, `same_container` | The report can't be filed, cleared or moved (see [Moving a report](#moving-a-report)) |
+| 409 | `key_reused`, `already_done` | The idempotency key has been used, as described above |
+| 409 | `role_lowered` | The caller repeated a write under its key, but had a higher role when they first made it |
+| 413 | `too_large` | The body is over 65,536 bytes |
+| 503 | `bad_tokens_file` | A manager can't do that while [the tokens file](#the-tokens-file) is broken |
+
+## Operating the service
+The service reads these settings from its environment.
+
+| Setting | Default | |
+|-|-|-|
+| `HOST`, `PORT` | 127.0.0.1, 8080 | Where it listens |
+| `HOSTS` | | The host names that it answers to, once it's deployed |
+| `TOKENS_FILE` | tokens | Who may sign in |
+| `DATA` | data | The folder that it saves in |
+| `DATA_THERE` | | Set it to 1 after the first run, and the service won't start if its data is missing |
+| `STET_MEMORY` | the machine's | The most memory that it uses, such as `2G`. The whole ledger is kept there |
+
+### The tokens file
+Each line of the tokens file has a name, a role and a token. Role 0 is a grower, and role 1 is a lab
+manager, who can also do all that a grower can. Changes to the file take effect within seconds, so
+replace it by renaming a new one over it.
+
+**Never give a name to someone else,** even after its owner has left. Two lines with one name are
+one person, who can move the same reports and has the same idempotency keys.
+
+**After you remove someone, check that their token gets 401.** The file is broken while it's missing
+or unreadable, has a bad line or lists nobody. The service then logs `reload: failed`, and:
+- Any manager's well-formed request to set a limit, or to clear or move a report, gets 503
+  `bad_tokens_file` and changes nothing. That comes before any 404 or 409.
+- Everything else works from the last good list, and `/healthz` still says `ok`. **So until the file
+  is mended, someone who was removed can still do a grower's work.**
+
+Within five seconds of being mended, the file is in use and managers can work again, with no
+restart. To remove everyone, leave just a blank line in the file, and send the service SIGHUP.
+
+### Running out of disk or memory
+When the disk is full, or about three quarters of that memory, a grower's cultures, transfers,
+batches and moves get 507. Just before memory is that full, a very large batch may get 503, and
+isn't saved either. Reports and managers' small writes go on until a small reserve is used up too. A
+report that has an `Idempotency-Key` may be refused sooner, so after a 507, send it again without
+the key.
+
+### Upgrading and going back
+A ledger from an earlier release opens as it is. **Copy its folder first if you may go back.** The
+program from before moves refuses a ledger in which a report has been moved, and the one from before
+batches refuses any that this one has written to.
 
 ## What's proved and what's tested
+In short, it's proved that no request can save a container that passes its generation limit, is
+drawn from quarantined material or has the wrong ancestors. It's also proved that a report holds
+just its container and that container's descendants, that clearing it leaves every other report's
+holds in place, and that a grower can't set a limit or lift a quarantine. Signing in, reading
+requests, writing JSON, the completeness of lists, retries and recovery from crashes are only
+tested. `stet prove --thorough` checks the proofs, and `stet test --thorough --scripts` runs the
+tests.
+
 The proofs share these limits:
 - They take the server library's store and sign-in on trust.
 - They don't promise that a request succeeds. Even a valid one may get 500 from a bug, or be turned
@@ -178,7 +228,7 @@ The proofs share these limits:
 - Some are about a ledger that started out empty under these rules. That an upgraded ledger behaves
   the same is only tested.
 
-**Proved of every route, and also checked before each change is saved** (src/state.stet):
+**Proved of every route, and also checked before each change is saved** (src/state/rules.stet):
 - A new container has the strain of each of its sources, is one generation past the highest, and is
   within the limit that the strain has at the time. Only a plate can have no parent.
 - Its ancestors are its sources and their ancestors, and nothing else, and there are at most 100.
@@ -253,6 +303,7 @@ tested,** even for descendants.
 - That managers are stopped while the tokens file is broken, and work again once it's mended.
 - Retries and simultaneous requests, and that each kind of write survives a crash, a power loss or a
   failing disk once it's acknowledged. That a crash never leaves part of a batch or a move.
+- That the tokens can come from a named pipe.
 - That a report can be filed on a full disk.
 
 The tests compare the whole server with a plain model of several strains, cultures and people, and
